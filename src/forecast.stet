@@ -1,0 +1,59 @@
+// Works out when a reel runs out. The arithmetic is exact, and each result is rounded down.
+
+// The last second of the year 9999, which is as far as a date can be written.
+pub const last_time = 253_402_300_799
+
+pub type Time = Int where 0 <= it <= last_time  // Seconds since 1970, in UTC.
+pub type Count = Int where it >= 0, "can't be negative"
+
+type Fraction = Decimal(6)
+pub type Percent = Fraction where 0 <= it <= 100, "must be from 0 to 100"
+pub type BoardsPerHour = Fraction where it > 0, "must be more than 0"
+
+// These are in a Fraction's units, which are millionths.
+const hundred_percent = 100_000_000
+const one_board_per_second = 3_600_000_000
+
+// What the lead's export says about one slot. With no picks, the job doesn't use the slot.
+pub data Supply { remaining: Count, picks_per_board: Count, rejects: Percent }
+
+// Whether the remaining count, less the expected rejects, is enough for this many boards.
+spec fn Supply.can_build(self, boards: Int) -> Bool {
+  boards * @picks_per_board * hundred_percent
+    <= @remaining * hundred_percent - @remaining * @rejects.units
+}
+
+// Whether the line has begun more than this many boards after running for this many seconds.
+spec fn has_passed(boards: Int, seconds: Int, rate: BoardsPerHour) -> Bool {
+  seconds * rate.units > boards * one_board_per_second
+}
+
+fn Supply.whole_boards(self) -> Count {
+  require @picks_per_board > 0
+  claim @can_build(result) and not @can_build(result + 1)
+
+  good_parts = i128(@remaining) * (hundred_percent - @rejects.units) / hundred_percent
+  Int(good_parts / @picks_per_board)
+}
+
+// Returns when the reel's last whole board is finished, if the line runs without a stop from the
+// time of the count. Returns none if the job doesn't use the reel, or it lasts past `last_time`.
+pub fn Supply.runout(self, counted_at: Time, rate: BoardsPerHour) -> Time? {
+  // Never late: until the forecast, the line only works on boards that the reel can build. With no
+  // forecast, that holds to the end of the calendar.
+  claim every boards: Int {
+    if has_passed(boards, (result else last_time) - counted_at, rate) { @can_build(boards + 1) }
+  }
+
+  // Never needlessly early: a second later, the line has passed every board that the reel can
+  // build.
+  claim if result is some(runout) {
+    every boards: Int {
+      if @can_build(boards) { has_passed(boards, runout + 1 - counted_at, rate) }
+    }
+  }
+
+  if @picks_per_board == 0 { return none }
+  seconds = i128(@whole_boards()) * one_board_per_second / rate.units
+  Time.of(counted_at + seconds)
+}
