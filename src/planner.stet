@@ -1,0 +1,109 @@
+// Decides which reels get a splice, who does each one, and when.
+import ./forecast { Time, last_time }
+
+pub type Seconds = Int where 0 <= it <= last_time
+
+pub data Shift {
+  start: Time,  // No splice begins before this.
+  end: Time,
+  operators: Size,
+  splice_time: Seconds,
+  handover: Seconds,  // The next shift can't be counted on for this long after `end`.
+} where start < end, splice_time > 0
+
+pub data Reel { slot: Text, part: Text, runout: Time? }
+
+// The window runs from `start` up to `end`, so the operator's next one may begin at `end`.
+pub data Splice { operator: Size, start: Time, end: Time }
+
+pub type Outcome = splice(Splice) | uncovered | not_due
+pub data Entry { reel: Reel, outcome: Outcome }
+
+// The entries are in the order that the reels run out.
+pub type Plan { pub readonly shift: Shift, pub readonly entries: List<Entry> }
+  claim every entry in @entries { is_in_time(entry, @shift) }
+  claim has_no_overlap(@entries)
+
+// Whether a splice that ends at this time beats the runout, and is within the shift.
+spec fn is_early_enough(end: Int, reel: Reel, shift: Shift) -> Bool {
+  reel.runout is some(runout) and end < runout and end <= shift.end
+}
+
+// Whether the reel is safe, or else is listed as uncovered.
+spec fn is_in_time(entry: Entry, shift: Shift) -> Bool {
+  is_due = entry.reel.runout is some(runout) and runout <= shift.end + shift.handover
+  match entry.outcome {
+    :splice(splice) => is_due
+      and splice.operator < shift.operators
+      and splice.start >= shift.start
+      and splice.end == splice.start + shift.splice_time
+      and is_early_enough(splice.end, entry.reel, shift)
+    :uncovered => is_due
+    :not_due => not is_due
+  }
+}
+
+spec fn are_apart(earlier: Outcome, later: Outcome) -> Bool {
+  if earlier is :splice(a) and later is :splice(b) and a.operator == b.operator { a.end <= b.start }
+}
+
+spec fn has_no_overlap(entries: [Entry]) -> Bool {
+  every j in 0..entries.size {
+    every i in 0..j { are_apart(entries[i].outcome, entries[j].outcome) }
+  }
+}
+
+// Returns the latest time that the reel's splice may end, or none if this shift can leave it.
+fn Shift.deadline(self, reel: Reel) -> Int? {
+  runout = try reel.runout
+  if runout > @end + @handover { return none }
+  min(runout - 1, @end)
+}
+
+// Deals the reels to the operators in turn, a round at a time with no gaps, and skips any that
+// would be too late. As all splices take the same time, no plan covers more if the reels are in
+// order.
+fn assign(reels: [Reel], shift: Shift) -> List<Entry> {
+  claim result.map(entry => entry.reel) == reels
+  claim every entry in result { is_in_time(entry, shift) }
+  claim has_no_overlap(result)
+
+  var entries = List<Entry>(), round_start = shift.start, operator: Size = 0
+  for at, reel in reels {
+    invariant entries.map(entry => entry.reel) == reels[..at]
+    invariant round_start >= shift.start and (operator < shift.operators or operator == 0)
+    invariant every entry in entries { is_in_time(entry, shift) }
+    invariant has_no_overlap(entries)
+    invariant every entry in entries {
+      if entry.outcome is :splice(splice) {
+        splice.end <= round_start + if splice.operator < operator { shift.splice_time } else { 0 }
+      }
+    }
+
+    round_end = round_start + shift.splice_time
+    outcome: Outcome = match shift.deadline(reel) {
+      none => :not_due
+      some(deadline) if shift.operators == 0 or round_end > deadline => :uncovered
+      some(_) => :splice(Splice { operator, start: round_start, end: round_end })
+    }
+
+    entries.push(Entry { reel, outcome })
+    if outcome is not :splice(_) { continue }
+    operator += 1
+    if operator == shift.operators {
+      operator = 0
+      round_start = round_end
+    }
+  }
+
+  entries
+}
+
+pub fn Plan.new(reels: [Reel], shift: Shift) -> Plan {
+  // Every slot appears exactly once.
+  claim is_permutation(result.entries.map(entry => entry.reel), reels)
+  claim result.shift == shift
+
+  by_runout = reels.sorted_by(reel => reel.runout else last_time + 1)
+  Plan { shift, entries: assign(by_runout, shift) }
+}

@@ -1,0 +1,78 @@
+fn shift_of(operators: Size) -> Shift {
+  Shift { start: 0, end: 1000, operators, splice_time: 100, handover: 200 }
+}
+
+fn reels_of(runouts: [Time?]) -> List<Reel> {
+  var reels = List<Reel>()
+  for index, runout in runouts { reels.push(Reel { slot: "s{index}", part: "p", runout }) }
+  reels
+}
+
+fn summary(runouts: [Time?], shift: Shift) -> List<Text> {
+  Plan(reels_of(runouts), shift).entries.map(entry => match entry.outcome {
+    :splice(splice) => "{entry.reel.slot} by {splice.operator} {splice.start}-{splice.end}"
+    :uncovered => "{entry.reel.slot} uncovered"
+    :not_due => "{entry.reel.slot} not due"
+  })
+}
+
+test "the operators take turns, starting with the most urgent reel" {
+  expect summary([900, 300, 500], shift_of(2))
+    == ["s1 by 0 0-100", "s2 by 1 0-100", "s0 by 0 100-200"]
+}
+
+test "a splice has to end before the runout, and not at it" {
+  expect summary([100], shift_of(1)) == ["s0 uncovered"]
+  expect summary([101], shift_of(1)) == ["s0 by 0 0-100"]
+}
+
+test "of reels that compete, the first to run out is covered, and a tie goes by the export" {
+  expect summary([150, 120, 120, 201], shift_of(1))
+    == ["s1 by 0 0-100", "s2 uncovered", "s0 uncovered", "s3 by 0 100-200"]
+}
+
+test "a reel that ran out before the shift is uncovered" {
+  expect summary([400], Shift { ..shift_of(3), start: 500 }) == ["s0 uncovered"]
+}
+
+test "with no operators, every reel that's due is uncovered" {
+  expect summary([900, 5000], shift_of(0)) == ["s0 uncovered", "s1 not due"]
+}
+
+test "a reel that runs out during the handover is this shift's job" {
+  expect summary([none, 1201, 1200], shift_of(1)) == ["s2 by 0 0-100", "s1 not due", "s0 not due"]
+}
+
+test "nobody splices after the shift ends" {
+  expect summary([1200, 1200], Shift { ..shift_of(1), start: 850 })
+    == ["s0 by 0 850-950", "s1 uncovered"]
+}
+
+test "no reels make an empty plan" { expect summary([], shift_of(2)).is_empty() }
+
+// Tries every reel as every operator's next splice, and returns the most that can be done in time.
+fn most_covered(runouts: [Int], free_at: [Int], shift: Shift) -> Int {
+  var most = 0
+  for index, runout in runouts {
+    for operator, start in free_at {
+      end = start + shift.splice_time
+      if end >= runout or end > shift.end { continue }
+      var others = copy runouts, later = copy free_at
+      _ = others.remove(index)
+      later[operator] = end
+      most = max(most, 1 + most_covered(others, later, shift))
+    }
+  }
+
+  most
+}
+
+type Tick = Int where 0 <= it <= 9
+type Few = Int where 1 <= it <= 3
+
+test "no schedule covers more reels" (runouts: [Tick; 5], operators: Few, splice_time: Few) {
+  shift = Shift { start: 1, end: 7, operators, splice_time, handover: 2 }
+  plan = Plan(reels_of(runouts.map(runout => some(Time(runout)))), shift)
+  expect plan.entries.count(entry => entry.outcome is :splice(_))
+    == most_covered(runouts.map(runout => Int(runout)), List.filled(operators, 1), shift)
+}
