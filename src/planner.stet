@@ -8,6 +8,7 @@ pub data Shift {
   end: Time,
   operators: Size,
   splice_time: Seconds,
+  margin: Seconds,    // How long before its runout a splice should end, if there's room.
   handover: Seconds,  // The next shift can't be counted on for this long after `end`.
 } where start < end, splice_time > 0
 
@@ -99,11 +100,47 @@ fn assign(reels: [Reel], shift: Shift) -> List<Entry> {
   entries
 }
 
+// Moves each splice as close to its margin as the operator's next one allows, since a reel can only
+// be spliced once the end of its tape is in reach.
+fn postpone(edit entries: [Entry], shift: Shift) {
+  proved require every entry in entries { is_in_time(entry, shift) }
+  proved require has_no_overlap(entries)
+  claim entries.map(entry => entry.reel) == (old entries).map(entry => entry.reel)
+  claim every entry in entries { is_in_time(entry, shift) }
+  claim has_no_overlap(entries)
+
+  var next_start = List.filled(shift.operators, shift.end)
+  for at in reverse 0..entries.size {
+    invariant next_start.size == shift.operators
+    invariant every i, entry in entries { entry.reel == (old entries)[i].reel }
+    invariant every entry in entries { is_in_time(entry, shift) }
+    invariant has_no_overlap(entries)
+    invariant every start in next_start { start <= shift.end }
+    invariant every i, entry in entries {
+      if i >= at and entry.outcome is :splice(splice) {
+        next_start[splice.operator] <= splice.start
+      }
+    }
+
+    :splice(splice) = entries[at].outcome else continue
+    runout = entries[at].reel.runout else panic("a reel that's spliced has a runout")
+
+    // A whole minute is easier for an operator to read and remember.
+    wanted_end = (runout - max(shift.margin, 1)).floor_div(60) * 60
+    end = max(splice.end, min(wanted_end, next_start[splice.operator]))
+    start = end - shift.splice_time
+    next_start[splice.operator] = start
+    entries[at].outcome = :splice(Splice { ..splice, start, end })
+  }
+}
+
 pub fn Plan.new(reels: [Reel], shift: Shift) -> Plan {
   // Every slot appears exactly once.
   claim is_permutation(result.entries.map(entry => entry.reel), reels)
   claim result.shift == shift
 
   by_runout = reels.sorted_by(reel => reel.runout else last_time + 1)
-  Plan { shift, entries: assign(by_runout, shift) }
+  var entries = assign(by_runout, shift)
+  postpone(edit entries, shift)
+  Plan { shift, entries }
 }

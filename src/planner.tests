@@ -1,5 +1,6 @@
+// Its margin is so long that every splice is done as early as it can be.
 fn shift_of(operators: Size) -> Shift {
-  Shift { start: 0, end: 1000, operators, splice_time: 100, handover: 200 }
+  Shift { start: 0, end: 1000, operators, splice_time: 100, margin: 2000, handover: 200 }
 }
 
 fn reels_of(runouts: [Time?]) -> List<Reel> {
@@ -50,6 +51,35 @@ test "nobody splices after the shift ends" {
 
 test "no reels make an empty plan" { expect summary([], shift_of(2)).is_empty() }
 
+const long_shift = Shift {
+  start: 0,
+  end: 6000,
+  operators: 1,
+  splice_time: 180,
+  margin: 300,
+  handover: 1800,
+}
+
+test "a splice waits until the last whole minute that leaves the margin" {
+  expect summary([3000], long_shift) == ["s0 by 0 2520-2700"]
+  expect summary([3059], long_shift) == ["s0 by 0 2520-2700"]
+  expect summary([3000], Shift { ..long_shift, margin: 0 }) == ["s0 by 0 2760-2940"]
+}
+
+test "a splice only makes way for the same operator's next one" {
+  expect summary([3000, 3000], long_shift) == ["s0 by 0 2340-2520", "s1 by 0 2520-2700"]
+  expect summary([3000, 3000], Shift { ..long_shift, operators: 2 })
+    == ["s0 by 0 2520-2700", "s1 by 1 2520-2700"]
+}
+
+test "the margin is given up before a reel is" {
+  expect summary([200, 400], long_shift) == ["s0 by 0 0-180", "s1 by 0 180-360"]
+}
+
+test "a splice isn't postponed past the end of the shift" {
+  expect summary([7800], long_shift) == ["s0 by 0 5820-6000"]
+}
+
 // Tries every reel as every operator's next splice, and returns the most that can be done in time.
 fn most_covered(runouts: [Int], free_at: [Int], shift: Shift) -> Int {
   var most = 0
@@ -71,7 +101,7 @@ type Tick = Int where 0 <= it <= 9
 type Few = Int where 1 <= it <= 3
 
 test "no schedule covers more reels" (runouts: [Tick; 5], operators: Few, splice_time: Few) {
-  shift = Shift { start: 1, end: 7, operators, splice_time, handover: 2 }
+  shift = Shift { start: 1, end: 7, operators, splice_time, margin: 0, handover: 2 }
   plan = Plan(reels_of(runouts.map(runout => some(Time(runout)))), shift)
   expect plan.entries.count(entry => entry.outcome is :splice(_))
     == most_covered(runouts.map(runout => Int(runout)), List.filled(operators, 1), shift)
