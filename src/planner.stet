@@ -20,10 +20,11 @@ pub data Splice { operator: Size, start: Time, end: Time }
 pub type Outcome = splice(Splice) | uncovered | not_due
 pub data Entry { reel: Reel, outcome: Outcome }
 
-// The entries are in the order that the reels run out.
 pub type Plan { pub readonly shift: Shift, pub readonly entries: List<Entry> }
   claim every entry in @entries { is_in_time(entry, @shift) }
   claim has_no_overlap(@entries)
+  claim is_in_runout_order(@entries)
+  claim every at in 0..@entries.size { is_excused(@entries, at, @shift) }
 
 // Whether a splice that ends at this time beats the runout, and is within the shift.
 spec fn is_early_enough(end: Int, reel: Reel, shift: Shift) -> Bool {
@@ -54,6 +55,30 @@ spec fn has_no_overlap(entries: [Entry]) -> Bool {
   }
 }
 
+spec fn is_in_runout_order(entries: [Entry]) -> Bool {
+  every j, later in entries {
+    if later.reel.runout is some(limit) {
+      every i in 0..j { entries[i].reel.runout is some(runout) and runout <= limit }
+    }
+  }
+}
+
+spec fn splice_count(entries: [Entry]) -> Int {
+  entries.count(entry => entry.outcome is :splice(_))
+}
+
+// If this entry is uncovered, the ones before it already have as many splices as the whole crew
+// could do in time for it.
+spec fn is_excused(entries: [Entry], at: Int, shift: Shift) -> Bool {
+  if entries.get(at) is some(entry) and entry.outcome is :uncovered {
+    every rounds: Int {
+      if is_early_enough(shift.start + rounds * shift.splice_time, entry.reel, shift) {
+        splice_count(entries[..at]) >= rounds * shift.operators
+      }
+    }
+  }
+}
+
 // Returns the latest time that the reel's splice may end, or none if this shift can leave it.
 fn Shift.deadline(self, reel: Reel) -> Int? {
   runout = try reel.runout
@@ -68,13 +93,18 @@ fn assign(reels: [Reel], shift: Shift) -> List<Entry> {
   claim result.map(entry => entry.reel) == reels
   claim every entry in result { is_in_time(entry, shift) }
   claim has_no_overlap(result)
+  claim every at in 0..result.size { is_excused(result, at, shift) }
 
+  spec var rounds_done = 0
   var entries = List<Entry>(), round_start = shift.start, operator: Size = 0
   for at, reel in reels {
     invariant entries.map(entry => entry.reel) == reels[..at]
     invariant round_start >= shift.start and (operator < shift.operators or operator == 0)
     invariant every entry in entries { is_in_time(entry, shift) }
     invariant has_no_overlap(entries)
+    invariant round_start == shift.start + rounds_done * shift.splice_time
+    invariant splice_count(entries) == rounds_done * shift.operators + operator
+    invariant every i in 0..entries.size { is_excused(entries, i, shift) }
     invariant every entry in entries {
       if entry.outcome is :splice(splice) {
         splice.end <= round_start + if splice.operator < operator { shift.splice_time } else { 0 }
@@ -94,6 +124,7 @@ fn assign(reels: [Reel], shift: Shift) -> List<Entry> {
     if operator == shift.operators {
       operator = 0
       round_start = round_end
+      spec rounds_done += 1
     }
   }
 
@@ -108,6 +139,13 @@ fn postpone(edit entries: [Entry], shift: Shift) {
   claim entries.map(entry => entry.reel) == (old entries).map(entry => entry.reel)
   claim every entry in entries { is_in_time(entry, shift) }
   claim has_no_overlap(entries)
+  claim every at in 0..=entries.size {
+    splice_count(entries[..at]) == splice_count((old entries)[..at])
+  }
+
+  claim every at, entry in entries {
+    (entry.outcome is :uncovered) == ((old entries)[at].outcome is :uncovered)
+  }
 
   var next_start = List.filled(shift.operators, shift.end)
   for at in reverse 0..entries.size {
