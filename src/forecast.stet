@@ -6,7 +6,7 @@ pub const last_time = 253_402_300_799
 pub type Time = Int where 0 <= it <= last_time  // Seconds since 1970, in UTC.
 pub type Count = Int where it >= 0, "can't be negative"
 
-type Fraction = Decimal(6)
+pub type Fraction = Decimal(6)
 pub type Percent = Fraction where 0 <= it <= 100, "must be from 0 to 100"
 pub type BoardsPerHour = Fraction where it > 0, "must be more than 0"
 

@@ -1,0 +1,75 @@
+fn reels_from(slots: Str = "A1,R1,100", job: Str = "A1,2", rejects: Str = "R1,0") -> List<Reel> {
+  read_reels(
+    "slot,part,remaining\n{slots}",
+    "slot,picks_per_board\n{job}",
+    "part,reject_percent\n{rejects}",
+    1000,
+    60,
+  )
+}
+
+fn problem(slots: Str = "A1,R1,100", job: Str = "A1,2", rejects: Str = "R1,0") -> Text {
+  _ = reels_from(slots, job, rejects) catch e { return e.message }
+  "no problem"
+}
+
+test "each slot is forecast from its own picks and its part's reject rate" {
+  expect reels_from("A1,R1,100\nA2,C1,100\nA3,R1,100", "A3,5\nA2,1\nA1,2", "C1,0.5\nU9,3\nR1,10")
+    == [
+      Reel { slot: "A1", part: "R1", runout: 1000 + 45 * 60 },
+      Reel { slot: "A2", part: "C1", runout: 1000 + 99 * 60 },
+      Reel { slot: "A3", part: "R1", runout: 1000 + 18 * 60 },
+    ]
+}
+
+test "a slot that the job doesn't use is kept, and needs no part or reject rate" {
+  expect reels_from("A1,X,100\nA2,,0", "A1,0")
+    == [Reel { slot: "A1", part: "X", runout: none }, Reel { slot: "A2", part: "", runout: none }]
+}
+
+test "a spreadsheet's export is read" {
+  slots = "\u{feff}Remaining, Slot ,Feeder,PART\r\n 100 ,A1,8mm,\"R1\"\r\n,,,\r\n\r\n"
+  expect read_reels(slots, "slot,picks_per_board\nA1,2", "part,reject_percent\nR1,0", 1000, 60)
+    == reels_from()
+}
+
+test "nothing that's missing is guessed" {
+  expect problem(job: "A1,2\nA2,1") == "job.csv: slot A2 isn't in slots.csv, on line 3"
+  expect problem(rejects: "R2,1") == "slots.csv: part R1 isn't in rejects.csv, on line 2"
+  expect problem(slots: "A1,,5") == "slots.csv: the job uses slot A1, but it has no part, on line 2"
+  expect problem(job: "") == "job.csv: there are no rows"
+}
+
+test "a slot or a part that's listed twice is refused" {
+  expect problem(slots: "A1,R1,100\nA1 ,R1,5") == "slots.csv: A1 is listed again, on line 3"
+  expect problem(job: "A1,2\nA1,2") == "job.csv: A1 is listed again, on line 3"
+  expect problem(rejects: "R1,0\nR1,2") == "rejects.csv: R1 is listed again, on line 3"
+}
+
+test "a bad cell is refused with its place" {
+  expect problem(slots: "A1,R1,-1") == "slots.csv: remaining: can't be negative, on line 2"
+  expect problem(slots: "A1,R1,")
+    == "slots.csv: remaining: is empty, but must be a whole number, on line 2"
+  expect problem(slots: ",R1,1") == "slots.csv: slot: can't be blank, on line 2"
+  expect problem(slots: "A1,\"R\n1\",1")
+    == "slots.csv: part: can't have a control character, on line 2"
+  expect problem(job: "A1,1.5") == "job.csv: picks_per_board: must be a whole number, on line 2"
+  expect problem(rejects: "R1,101")
+    == "rejects.csv: reject_percent: must be from 0 to 100, on line 2"
+}
+
+test "a reject rate isn't rounded" {
+  expect problem(rejects: "R1,0.1234567")
+    == "rejects.csv: reject_percent: must be a number with at most 6 decimal places, on line 2"
+}
+
+test "a row that was cut short is refused" {
+  expect problem(rejects: "R1")
+    == "rejects.csv: a row has a different number of cells than the header, on line 2"
+}
+
+test "a missing column is named" {
+  expect read_rows<JobRow>("job.csv", "slot,picks\nA1,2") fails BadExport {
+    message: "job.csv: picks_per_board: there's no column with this name (no field matches 'picks'), on line 2",
+  }
+}
