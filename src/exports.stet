@@ -1,6 +1,8 @@
 // Reads the lead's CSV files. Anything missing or doubled is refused, since a guess could hide a
 // runout.
 import csv
+import smtp
+import unicode
 import ./forecast { BoardsPerHour, Count, Percent, Supply, Time }
 import ./planner { Reel }
 
@@ -15,6 +17,10 @@ type Name = Label where not it.is_empty(), "can't be blank"
 data SlotRow is csv.Csv { slot: Name, part: Label, remaining: Count }
 data JobRow is csv.Csv { slot: Name, picks_per_board: Count }
 data RejectRow is csv.Csv { part: Name, reject_percent: Percent }
+data CrewRow is csv.Csv { name: Name, email: Text, role: Role }
+type Role = lead | operator
+
+pub data Crew { lead: smtp.Mailbox, operators: List<smtp.Mailbox> }
 
 data Row<T> { line: Int, cells: T }
 
@@ -93,4 +99,34 @@ pub fn read_reels(
   }
 
   reels
+}
+
+// A lead who splices too has a row for each role.
+pub fn read_crew(crew_csv: Str) -> Crew {
+  var leads = List<smtp.Mailbox>(), operators = List<smtp.Mailbox>()
+  var names = Set<Text>(), emails = Set<Text>()
+  for row in read_rows<CrewRow>("crew.csv", crew_csv) {
+    CrewRow { name, email, role } = row.cells
+    address = smtp.Address.parse(email)
+      else fail bad_line("crew.csv", row.line, "{name}'s email isn't a valid address")
+    match role {
+      :lead => leads.push(smtp.Mailbox { name, address })
+      :operator => {
+        // Someone who was counted twice would get two splices at once.
+        if not names.add(unicode.name_key(name)) or not emails.add(email.lower_ascii()) {
+          fail bad_line(
+            "crew.csv",
+            row.line,
+            "{name} has the same name or email as another operator",
+          )
+        }
+
+        operators.push(smtp.Mailbox { name, address })
+      }
+    }
+  }
+
+  [lead] = leads
+    else fail BadExport { message: "crew.csv: there must be one lead, not {leads.size}" }
+  Crew { lead, operators }
 }

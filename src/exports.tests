@@ -73,3 +73,40 @@ test "a missing column is named" {
     message: "job.csv: picks_per_board: there's no column with this name (no field matches 'picks'), on line 2",
   }
 }
+
+fn crew_problem(rows: Str) -> Text {
+  _ = read_crew("name,email,role\n{rows}") catch e { return e.message }
+  "no problem"
+}
+
+test "the crew is a lead and the operators in order, and the lead may be one of them" {
+  crew =
+    read_crew("name,email,role\nZoë,z@x.test,operator\nLee,l@x.test,lead\nLee,l@x.test,operator")
+  expect crew.lead.address.as_str() == "l@x.test"
+  expect crew.operators.map(operator => "{operator.name} {operator.address.as_str()}")
+    == ["Zoë z@x.test", "Lee l@x.test"]
+}
+
+test "there's exactly one lead" {
+  expect crew_problem("Ann,a@x.test,operator") == "crew.csv: there must be one lead, not 0"
+  expect crew_problem("Ann,a@x.test,lead\nBo,b@x.test,lead")
+    == "crew.csv: there must be one lead, not 2"
+}
+
+test "an operator can't be counted twice" {
+  expect crew_problem("Ann,a@x.test,operator\nANN,b@x.test,operator")
+    == "crew.csv: ANN has the same name or email as another operator, on line 3"
+  expect crew_problem("Ann,a@x.test,operator\nBo,A@X.test,operator")
+    == "crew.csv: Bo has the same name or email as another operator, on line 3"
+}
+
+test "an address that can't be mailed is refused" {
+  email = each("", "ann", "a@x.test b@x.test", "\"a@x.test>\r\nDATA\"")
+  expect crew_problem("Ann,{email},lead")
+    == "crew.csv: Ann's email isn't a valid address, on line 2"
+}
+
+test "an unknown role is refused" {
+  expect crew_problem("Ann,a@x.test,boss")
+    == "crew.csv: role: must be one of the allowed values (lead, operator), on line 2"
+}
