@@ -182,3 +182,7 @@ pub fn Plan.new(reels: [Reel], shift: Shift) -> Plan {
   postpone(edit entries, shift)
   Plan { shift, entries }
 }
+
+pub fn Plan.reels_with(self, outcome: Outcome) -> List<Reel> {
+  @entries.filter(entry => entry.outcome == outcome).map(entry => entry.reel)
+}
