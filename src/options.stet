@@ -1,0 +1,81 @@
+// The command line, and what it says about the shift.
+import cli
+import zone { Zone }
+import ./forecast { BoardsPerHour, Time }
+import ./local_time
+import ./planner { Seconds, Shift }
+
+// Without --start, the crew gets this long to read their lists before the first splice.
+const notice = 2m
+
+// Forecasts when each reel runs out, and spreads the splices across the operators on shift.
+// Times are written as 2027-01-07T06:00, and are local unless they end in an offset.
+// Spans are written as 90s or 5m.
+pub data Options {
+  folder: cli.File,                // holds slots.csv, job.csv, rejects.csv and crew.csv
+  boards_per_hour: BoardsPerHour,  // the line's board rate
+  counted_at: Text,                // when the remaining counts were true
+  shift_end: Text,                 // when the operators leave
+  start: Text?,                    // when the first splice may begin (default: in 2 to 3 minutes)
+  splice_time: SpliceTime = 3m,    // how long one splice takes, with the walk to it
+  margin: Span = 5m,               // end each splice this long before its runout, if there's room
+  handover: Span = 30m,            // also splice the reels that run out this soon after the shift
+}
+
+pub Options is cli.Cli {
+  folder as "FOLDER",
+  counted_at as "--counted-at TIME",
+  shift_end as "--shift-end TIME",
+  start as "--start TIME"
+}
+
+pub type Span = Duration
+  where is_whole_seconds(it), "must be a whole number of seconds, and fit the calendar"
+
+pub type SpliceTime = Span where it > 0s, "must be more than 0"
+
+pub data BadOption { message: Text }
+
+fn is_whole_seconds(span: Duration) -> Bool {
+  Seconds.of(span.seconds()) is some(seconds) and span == Duration.from_seconds(seconds)
+}
+
+fn read_time(option: Str, text: Str, local: Zone) -> Time {
+  local_time.parse(text, local) catch problem {
+    fail BadOption { message: "{option} {problem.message}" }
+  }
+}
+
+fn Options.start_time(self, now: Moment, local: Zone) -> Time {
+  if @start is some(text) { return read_time("--start", text, local) }
+  Time((now + notice).seconds().round_up(60))
+}
+
+// Returns when the counts were taken, and the shift to plan.
+pub fn Options.timing(self, operators: Size, now: Moment, local: Zone) -> (Time, Shift) {
+  counted_at = read_time("--counted-at", @counted_at, local)
+  end = read_time("--shift-end", @shift_end, local)
+  start = @start_time(now, local)
+  if counted_at > start {
+    fail BadOption {
+      message: "--counted-at is after the plan's start, {local_time.in_full(start, local)}",
+    }
+  }
+
+  if end <= start {
+    fail BadOption {
+      message: "--shift-end isn't after the plan's start, {local_time.in_full(start, local)}",
+    }
+  }
+
+  shift = Shift {
+    start,
+    end,
+    operators,
+    splice_time: @splice_time.seconds(),
+    margin: @margin.seconds(),
+    handover: @handover.seconds(),
+  }
+
+  (counted_at, shift)
+}
