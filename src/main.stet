@@ -1,11 +1,13 @@
-// Reads the lead's export, plans the splices and prints the plan.
+// Reads the lead's export, plans the splices, prints the plan and mails it.
 import cli
 import io
+import smtp
 import system
 import zone
-import ./exports { BadExport }
+import ./exports { BadExport, Crew }
 import ./options { BadOption, Options }
 import ./planner { Plan }
+import ./relay { Delivery, Relay }
 import ./report { Report }
 
 table Exit       | code: u8 {
@@ -15,14 +17,11 @@ table Exit       | code: u8 {
   not_delivered  | 3
 }
 
-fn complain(exit: Exit, message: Str) -> u8 {
-  io.report(exit.code, "splice-mailer: {system.unquoted_line(message)}")
-}
+fn say(message: Str) { io.print_error("splice-mailer: {message}") }
 
-fn make_report(given: Options) -> Report {
+fn make_report(given: Options, crew: Crew) -> Report {
   folder = given.folder.path()
   local = zone.local(system.time_zone())
-  crew = exports.read_crew(io.read_text("{folder}/crew.csv"))
   (counted_at, shift) = given.timing(crew.operators.size, Clock.now(), local)
   reels = exports.read_reels(
     io.read_text("{folder}/slots.csv"),
@@ -39,24 +38,78 @@ fn make_report(given: Options) -> Report {
   }
 }
 
+// Returns false if the plan couldn't be printed, which is no reason to hold back the mail.
+fn print_plan(report: Report) -> Bool {
+  io.write_stdout(report.for_lead().body) catch e {
+    say("the plan wasn't printed: {e}")
+    return false
+  }
+
+  true
+}
+
+// Says what became of each mail, and returns true if the relay accepted them all.
+fn mail_plan(report: Report, crew: Crew, through: Relay, sender: smtp.Address) -> Bool {
+  var letters: List<(smtp.Mailbox, report.Letter)> = [(crew.lead, report.for_lead())]
+  for index, operator in crew.operators { letters.push((operator, report.for_operator(index))) }
+
+  var all_accepted = true, is_relay_usable = true
+  for (to, letter) in letters {
+    // Trying a wrong password once for each person could lock the account.
+    delivery: Delivery = if is_relay_usable {
+      through.send(sender, to, letter.subject, letter.body)
+    } else {
+      :not_sent("the relay couldn't be used")
+    }
+
+    say("{to.name} <{to.address.as_str()}>: {describe(delivery)}")
+    if delivery is not :accepted { all_accepted = false }
+    if delivery is :relay_unusable(_) { is_relay_usable = false }
+  }
+
+  all_accepted
+}
+
+fn describe(delivery: Delivery) -> Text {
+  match delivery {
+    :accepted => "mailed"
+    :not_sent(reason) | :relay_unusable(reason) => "NOT MAILED: {reason}"
+    :unconfirmed(reason) => "MAY NOT HAVE BEEN MAILED: {reason}"
+  }
+}
+
+fn run(given: Options) -> Exit {
+  claim if given.dry_run { Relay.send never called }
+
+  // All of the input is checked before anything is mailed.
+  claim if fails { Relay.send never called }
+
+  crew = exports.read_crew(io.read_text("{given.folder.path()}/crew.csv"))
+  report = make_report(given, crew)
+  sender = given.sender_address(crew.lead)
+  through: Relay? = if given.dry_run { none } else { given.load_relay() }
+
+  var is_delivered = print_plan(report)
+  if through is some(chosen) and not mail_plan(report, crew, chosen, sender) {
+    is_delivered = false
+  }
+
+  if not is_delivered { return :not_delivered }
+  if report.plan.reels_with(:uncovered).is_empty() { :all_covered } else { :some_uncovered }
+}
+
 fn main() -> u8 {
   given = cli.read<Options>("splice-mailer", reject_repeats: true) catch e { return cli.report(e) }
-  report = make_report(given) catch failure {
-    return match failure {
-      BadExport(e) => complain(:bad_input, e.message)
-      BadOption(e) => complain(:bad_input, e.message)
-      io.Error(e) => complain(:bad_input, "{e}")
-      zone.UnknownZone(e) => complain(:bad_input, "{e}")
-    }
+  exit = run(given) catch failure {
+    say(match failure {
+      BadExport(e) => e.message
+      BadOption(e) => e.message
+      io.Error(e) => "{e}"
+      zone.UnknownZone(e) => "{e}"
+    })
+
+    Exit.bad_input
   }
 
-  io.write_stdout(report.for_lead().body) catch e {
-    return complain(:not_delivered, "the plan wasn't printed: {e}")
-  }
-
-  if report.plan.reels_with(:uncovered).is_empty() {
-    Exit.all_covered.code
-  } else {
-    Exit.some_uncovered.code
-  }
+  exit.code
 }

@@ -1,14 +1,20 @@
-// The command line, and what it says about the shift.
+// The command line, and what it says about the shift and the relay.
 import cli
+import settings
+import smtp
+import tls { Tls }
 import zone { Zone }
 import ./forecast { BoardsPerHour, Time }
 import ./local_time
+import ./password
 import ./planner { Seconds, Shift }
+import ./relay { Encryption, Login, Relay }
 
 // Without --start, the crew gets this long to read their lists before the first splice.
 const notice = 2m
 
-// Forecasts when each reel runs out, and spreads the splices across the operators on shift.
+// Forecasts when each reel runs out, spreads the splices across the operators on shift, prints the
+// plan, and mails it to the lead and each operator.
 // Times are written as 2027-01-07T06:00, and are local unless they end in an offset.
 // Spans are written as 90s or 5m.
 pub data Options {
@@ -20,13 +26,25 @@ pub data Options {
   splice_time: SpliceTime = 3m,    // how long one splice takes, with the walk to it
   margin: Span = 5m,               // end each splice this long before its runout, if there's room
   handover: Span = 30m,            // also splice the reels that run out this soon after the shift
+  dry_run: Bool,                   // print the plan, and mail nothing
+  relay: settings.Peer?,           // the SMTP relay (required, except in a dry run)
+  tls: Encryption = :starttls,     // how to encrypt mail to the relay
+  relay_ca: cli.File?,             // trust these PEM certificates in place of the system's
+  relay_user: Text?,               // sign in with this name, and the password in $RELAY_PASSWORD
+  sender: Text?,                   // who the mail is from (default: the lead)
 }
 
 pub Options is cli.Cli {
   folder as "FOLDER",
   counted_at as "--counted-at TIME",
   shift_end as "--shift-end TIME",
-  start as "--start TIME"
+  start as "--start TIME",
+  splice_time as "--splice-time SPAN",
+  margin as "--margin SPAN",
+  handover as "--handover SPAN",
+  tls as "--tls",
+  relay_user as "--relay-user NAME",
+  sender as "--from ADDRESS"
 }
 
 pub type Span = Duration
@@ -56,6 +74,10 @@ pub fn Options.timing(self, operators: Size, now: Moment, local: Zone) -> (Time,
   counted_at = read_time("--counted-at", @counted_at, local)
   end = read_time("--shift-end", @shift_end, local)
   start = @start_time(now, local)
+  if not @dry_run and start < now.seconds() {
+    fail BadOption { message: "--start has passed, so the plan can only be a --dry-run" }
+  }
+
   if counted_at > start {
     fail BadOption {
       message: "--counted-at is after the plan's start, {local_time.in_full(start, local)}",
@@ -78,4 +100,38 @@ pub fn Options.timing(self, operators: Size, now: Moment, local: Zone) -> (Time,
   }
 
   (counted_at, shift)
+}
+
+pub fn Options.sender_address(self, lead: smtp.Mailbox) -> smtp.Address {
+  text = @sender else return lead.address
+  smtp.Address.parse(text) else fail BadOption { message: "--from isn't a valid address" }
+}
+
+pub fn Options.load_relay(self) -> Relay {
+  peer = @relay else fail BadOption { message: "give a --relay, or --dry-run to mail nothing" }
+  Relay { peer, encryption: @tls, trust: @load_trust(), login: @login() }
+}
+
+fn Options.load_trust(self) -> tls.TrustStore? {
+  file = try @relay_ca
+  if @tls is :off {
+    fail BadOption { message: "--relay-ca can't go with --tls off" }
+  }
+
+  :ok(trust) = Tls.load_trust(file.path())
+    else fail BadOption { message: "--relay-ca must be a readable PEM file" }
+  trust
+}
+
+fn Options.login(self) -> Login? {
+  user = try @relay_user
+  if @tls is :off {
+    fail BadOption {
+      message: "--relay-user can't go with --tls off, which would expose the password",
+    }
+  }
+
+  secret = settings.secret("RELAY_PASSWORD")
+    else fail BadOption { message: "--relay-user needs a password in RELAY_PASSWORD" }
+  Login { user, password: password.of(secret) }
 }
