@@ -1,0 +1,86 @@
+#!/usr/bin/env python3
+"""Plans far more slots than a line has, and checks what's printed against the rules in SPEC.md."""
+import math
+import os
+import random
+import re
+import subprocess
+from datetime import datetime, timedelta
+from fractions import Fraction
+from pathlib import Path
+
+SLOTS, OPERATORS, RATE = 50_000, 100, "87.5"
+COUNTED_AT, START = datetime(2027, 1, 7, 5, 50), datetime(2027, 1, 7, 6)
+SHIFT_END = datetime(2027, 1, 7, 14)
+
+random.seed(1)
+percents = {f"P{n}": f"{random.randrange(5000) / 1000}" for n in range(1000)}
+parts = list(percents)
+slots = {
+    f"S{n}": (random.choice(parts), random.randrange(10_000), random.randrange(20))
+    for n in range(SLOTS)
+}
+
+
+def write(name, header, rows):
+    Path(f"{name}.csv").write_text("\n".join([header, *rows]))
+
+
+write("slots", "slot,part,remaining", (f"{s},{part},{n}" for s, (part, n, _) in slots.items()))
+write("job", "slot,picks_per_board", (f"{s},{picks}" for s, (_, _, picks) in slots.items()))
+write("rejects", "part,reject_percent", (f"{part},{n}" for part, n in percents.items()))
+operators = [f"O{n},o{n}@x.test,operator" for n in range(OPERATORS)]
+write("crew", "name,email,role", ["Lee,lee@x.test,lead", *operators])
+
+arguments = (
+    f". --dry-run --boards-per-hour {RATE} --counted-at {COUNTED_AT.isoformat()}"
+    f" --start {START.isoformat()} --shift-end {SHIFT_END.isoformat()}"
+)
+result = subprocess.run(
+    [os.environ["PROGRAM"], *arguments.split()],
+    env={**os.environ, "TZ": "UTC"},
+    capture_output=True,
+    text=True,
+    timeout=60,
+)
+assert result.returncode == 1, result.stderr
+
+
+def rows(section, title):
+    heading, _, *lines = section.splitlines()
+    assert heading == f"{title}: {len(lines)}"
+    return [re.split("  +", line) for line in lines]
+
+
+def moment(shown):
+    return datetime.strptime(f"2027 {'' if ' ' in shown else '7 Jan '}{shown}", "%Y %d %b %H:%M:%S")
+
+
+def runout(slot):
+    part, remaining, picks = slots[slot]
+    boards = (remaining - remaining * Fraction(percents[part]) / 100) // picks
+    return COUNTED_AT + timedelta(seconds=math.floor(boards * 3600 / Fraction(RATE)))
+
+
+_, first, second, third = result.stdout.split("\n\n")
+uncovered, splices = rows(first, "UNCOVERED"), rows(second, "SPLICES")
+not_due = rows(third, "NO SPLICE THIS SHIFT")
+
+reels = [row[:3] for row in uncovered] + [row[2:5] for row in splices] + not_due
+assert sorted(slot for slot, _, _ in reels) == sorted(slots)
+for slot, part, shown in reels:
+    assert part == slots[slot][0]
+    assert moment(shown) == runout(slot) if slots[slot][2] else shown == "not on this job"
+
+for slot, _, _ in not_due:
+    assert slots[slot][2] == 0 or runout(slot) > SHIFT_END + timedelta(minutes=30)
+
+free_at = {}
+for start, end, slot, _, _, operator in splices:
+    start, end = moment(start), moment(end)
+    assert start >= free_at.get(operator, START) and end == start + timedelta(minutes=3)
+    assert end < runout(slot) and end <= SHIFT_END
+    free_at[operator] = end
+
+# There's more work than the crew can do, so everyone is busy all shift.
+assert len(splices) == OPERATORS * 8 * 20
