@@ -23,3 +23,23 @@
 6. Each operator is mailed their own splices and the lead the whole plan, with the uncovered reels
    first. If a mail may not have gone, the lead is told whose.
 7. The relay password is never printed, logged or sent unencrypted.
+
+## Other rules
+- The line is taken to run without a stop from `--counted-at`. A stop only makes a forecast early.
+- When reels compete, the one that runs out first is covered, and a tie goes by slots.csv's order.
+- Operators take the splices in turn, in crew.csv's order, and any of them can splice any slot.
+- A splice is as late as its margin allows, on a whole minute where there's room. The margin is given
+  up before a reel is. One window may begin at the second that the last one ends.
+- Nothing in the export is guessed. It's refused if a file has no rows, a slot or a part is listed
+  twice, the job names a slot that has no count, or a part that the job uses has no reject rate.
+- A slot that isn't in job.csv, or has 0 picks, runs out "not on this job". So does a reel that would
+  last past the year 9999.
+- Slots and parts are matched exactly, apart from spaces around them. Rates have up to 6 decimals.
+- Two operators can't share a name or an address, whatever the case. A lead who also splices has a
+  row for each role, and gets both mails.
+- A local time that a change of the clocks repeats or skips is refused.
+- A plan can't start before its counts were taken, and only a dry run can start in the past.
+- The lead is mailed first. An operator with no splices is mailed too, to replace any earlier list.
+- Each mail gets one try of up to a minute. A refused address doesn't stop the others, but after a
+  failed connection or login the rest aren't tried. Running it again mails everyone a new plan.
+- A relay's refusal is shown by its code and never its words, which could echo the password.
