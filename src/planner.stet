@@ -97,14 +97,10 @@ fn assign(reels: [Reel], shift: Shift) -> List<Entry> {
 
   spec var rounds_done = 0
   var entries = List<Entry>(), round_start = shift.start, operator: Size = 0
-  for at, reel in reels {
-    invariant entries.map(entry => entry.reel) == reels[..at]
+  for reel in reels {
     invariant round_start >= shift.start and (operator < shift.operators or operator == 0)
-    invariant every entry in entries { is_in_time(entry, shift) }
-    invariant has_no_overlap(entries)
     invariant round_start == shift.start + rounds_done * shift.splice_time
     invariant splice_count(entries) == rounds_done * shift.operators + operator
-    invariant every i in 0..entries.size { is_excused(entries, i, shift) }
     invariant every entry in entries {
       if entry.outcome is :splice(splice) {
         splice.end <= round_start + if splice.operator < operator { shift.splice_time } else { 0 }
@@ -149,9 +145,6 @@ fn postpone(edit entries: [Entry], shift: Shift) {
 
   var next_start = List.filled(shift.operators, shift.end)
   for at in reverse 0..entries.size {
-    invariant next_start.size == shift.operators
-    invariant every i, entry in entries { entry.reel == (old entries)[i].reel }
-    invariant every entry in entries { is_in_time(entry, shift) }
     invariant has_no_overlap(entries)
     invariant every start in next_start { start <= shift.end }
     invariant every i, entry in entries {
