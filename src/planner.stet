@@ -25,6 +25,8 @@ pub type Plan { pub readonly shift: Shift, pub readonly entries: List<Entry> }
   claim has_no_overlap(@entries)
   claim is_in_runout_order(@entries)
   claim every at in 0..@entries.size { is_excused(@entries, at, @shift) }
+  claim every at in 0..@entries.size { is_dealt_in_turn(@entries, at, @shift) }
+  claim every at in 0..@entries.size { is_well_placed(@entries, at, @shift) }
 
 // Whether a splice that ends at this time beats the runout, and is within the shift.
 spec fn is_early_enough(end: Int, reel: Reel, shift: Shift) -> Bool {
@@ -79,6 +81,48 @@ spec fn is_excused(entries: [Entry], at: Int, shift: Shift) -> Bool {
   }
 }
 
+spec fn is_dealt_in_turn(entries: [Entry], at: Int, shift: Shift) -> Bool {
+  if entries.get(at) is some(entry) and entry.outcome is :splice(splice) {
+    shift.operators > 0 and splice.operator == splice_count(entries[..at]) % shift.operators
+  }
+}
+
+// Whether the entries before this splice have as many as the whole crew could finish any sooner.
+spec fn is_soonest(entries: [Entry], at: Int, shift: Shift) -> Bool {
+  if entries.get(at) is some(entry) and entry.outcome is :splice(splice) {
+    every rounds: Int {
+      if shift.start + rounds * shift.splice_time < splice.end {
+        splice_count(entries[..at]) >= rounds * shift.operators
+      }
+    }
+  }
+}
+
+spec fn keeps_margin(end: Int, reel: Reel, shift: Shift) -> Bool {
+  reel.runout is some(runout) and end < runout and runout - end >= shift.margin
+}
+
+// Whether the operator goes home, or begins one of these entries' splices, at this time.
+spec fn is_called_away(operator: Int, time: Int, entries: [Entry], shift: Shift) -> Bool {
+  time == shift.end or any entry in entries {
+    entry.outcome is :splice(next) and next.operator == operator and next.start == time
+  }
+}
+
+// A splice keeps its margin, unless the more urgent reels leave the crew no time to do it sooner.
+// It waits for the last whole minute that keeps the margin, unless its operator is called away.
+spec fn is_well_placed(entries: [Entry], at: Int, shift: Shift) -> Bool {
+  if entries.get(at) is some(entry) and entry.outcome is :splice(splice) {
+    cant_be_sooner = is_soonest(entries, at, shift)
+    cant_be_later = is_called_away(splice.operator, splice.end, entries[at + 1..], shift)
+    next_minute = splice.end - splice.end % 60 + 60
+
+    (cant_be_sooner or keeps_margin(splice.end, entry.reel, shift))
+      and (cant_be_later or not keeps_margin(next_minute, entry.reel, shift))
+      and (cant_be_sooner or cant_be_later or splice.end % 60 == 0)
+  }
+}
+
 // Returns the latest time that the reel's splice may end, or none if this shift can leave it.
 fn Shift.deadline(self, reel: Reel) -> Int? {
   runout = try reel.runout
@@ -94,6 +138,8 @@ fn assign(reels: [Reel], shift: Shift) -> List<Entry> {
   claim every entry in result { is_in_time(entry, shift) }
   claim has_no_overlap(result)
   claim every at in 0..result.size { is_excused(result, at, shift) }
+  claim every at in 0..result.size { is_dealt_in_turn(result, at, shift) }
+  claim every at in 0..result.size { is_soonest(result, at, shift) }
 
   spec var rounds_done = 0
   var entries = List<Entry>(), round_start = shift.start, operator: Size = 0
@@ -132,9 +178,13 @@ fn assign(reels: [Reel], shift: Shift) -> List<Entry> {
 fn postpone(edit entries: [Entry], shift: Shift) {
   proved require every entry in entries { is_in_time(entry, shift) }
   proved require has_no_overlap(entries)
+  proved require every at in 0..entries.size { is_dealt_in_turn(entries, at, shift) }
+  proved require every at in 0..entries.size { is_soonest(entries, at, shift) }
   claim entries.map(entry => entry.reel) == (old entries).map(entry => entry.reel)
   claim every entry in entries { is_in_time(entry, shift) }
   claim has_no_overlap(entries)
+  claim every at in 0..entries.size { is_dealt_in_turn(entries, at, shift) }
+  claim every at in 0..entries.size { is_well_placed(entries, at, shift) }
   claim every at in 0..=entries.size {
     splice_count(entries[..at]) == splice_count((old entries)[..at])
   }
@@ -147,6 +197,12 @@ fn postpone(edit entries: [Entry], shift: Shift) {
   for at in reverse 0..entries.size {
     invariant has_no_overlap(entries)
     invariant every start in next_start { start <= shift.end }
+    invariant every operator, start in next_start {
+      is_called_away(operator, start, entries[at..], shift)
+    }
+
+    invariant every i in 0..at { entries[i] == (old entries)[i] }
+    invariant every i in at..entries.size { is_well_placed(entries, i, shift) }
     invariant every i, entry in entries {
       if i >= at and entry.outcome is :splice(splice) {
         next_start[splice.operator] <= splice.start

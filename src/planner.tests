@@ -76,6 +76,10 @@ test "the margin is given up before a reel is" {
   expect summary([200, 400], long_shift) == ["s0 by 0 0-180", "s1 by 0 180-360"]
 }
 
+test "a margin is kept off the whole minute, if that's all the room there is" {
+  expect summary([500], Shift { ..long_shift, start: 10 }) == ["s0 by 0 10-190"]
+}
+
 test "a splice isn't postponed past the end of the shift" {
   expect summary([7800], long_shift) == ["s0 by 0 5820-6000"]
 }
@@ -105,4 +109,32 @@ test "no schedule covers more reels" (runouts: [Tick; 5], operators: Few, splice
   plan = Plan(reels_of(runouts.map(runout => some(Time(runout)))), shift)
   expect plan.entries.count(entry => entry.outcome is :splice(_))
     == most_covered(runouts.map(runout => Int(runout)), List.filled(operators, 1), shift)
+}
+
+// Ticks are 50 seconds long, so that most of them aren't on a whole minute.
+test "if any schedule keeps every margin, the plan does" (
+  ticks: [Tick; 4],
+  operators: Few,
+  splice_ticks: Few,
+  margin_ticks: Few,
+) {
+  shift = Shift {
+    start: 50,
+    end: 450,
+    operators,
+    splice_time: splice_ticks * 50,
+    margin: margin_ticks * 50,
+    handover: 1000,
+  }
+
+  runouts = ticks.map(tick => (tick + 3) * 50)
+  plan = Plan(reels_of(runouts.map(runout => some(Time(runout)))), shift)
+  keeps_all = plan.entries.all(
+    entry => entry.outcome is :splice(splice)
+      and entry.reel.runout is some(runout)
+      and splice.end + shift.margin <= runout
+  )
+
+  too_late = runouts.map(runout => runout - shift.margin + 1)
+  expect keeps_all == (most_covered(too_late, List.filled(operators, 50), shift) == runouts.size)
 }
