@@ -24,6 +24,9 @@ pub data Crew { lead: smtp.Mailbox, operators: List<smtp.Mailbox> }
 
 data Row<T> { line: Int, cells: T }
 
+// The rows of three files, before they've been checked against each other.
+pub type Export { slots: List<Row<SlotRow>>, job: List<Row<JobRow>>, rejects: List<Row<RejectRow>> }
+
 fn bad_line(file: Str, line: Int, problem: Str) -> BadExport {
   BadExport { message: "{file}: {problem}, on line {line}" }
 }
@@ -47,51 +50,133 @@ fn read_rows<T: csv.Csv + Owned>(file: Str, text: Str) -> List<Row<T>> {
   rows
 }
 
-// Reads a file that has one row for each slot, or for each part.
-fn read_table<T: csv.Csv + Owned>(
-  file: Str,
-  text: Str,
-  key_of: fn(T) -> Text,
-) -> Map<Text, Row<T>> {
-  var table = Map<Text, Row<T>>()
-  for row in take read_rows<T>(file, text) {
-    key = key_of(row.cells)
-    if table.has(key) { fail bad_line(file, row.line, "{key} is listed again") }
+pub fn read_export(slots_csv: Str, job_csv: Str, rejects_csv: Str) -> Export {
+  Export {
+    slots: read_rows<SlotRow>("slots.csv", slots_csv),
+    job: read_rows<JobRow>("job.csv", job_csv),
+    rejects: read_rows<RejectRow>("rejects.csv", rejects_csv),
+  }
+}
 
-    table[key] = row
+spec fn has_no_repeats<T>(rows: [Row<T>], key_of: fn(T) -> Text) -> Bool {
+  every j in 0..rows.size {
+    every i in 0..j { key_of(rows[i].cells) != key_of(rows[j].cells) }
+  }
+}
+
+spec fn Export.is_on_job(self, slot: Str) -> Bool {
+  any row in @job { row.cells.slot == slot and row.cells.picks_per_board > 0 }
+}
+
+// Whether nothing is listed twice, and nothing that a forecast needs is missing.
+spec fn Export.is_complete(self) -> Bool {
+  has_no_repeats(@slots, row => row.slot)
+    and has_no_repeats(@job, row => row.slot)
+    and has_no_repeats(@rejects, row => row.part)
+    and (every used in @job {
+      any row in @slots { row.cells.slot == used.cells.slot }
+    })
+    and (every row in @slots {
+      if @is_on_job(row.cells.slot) {
+        any reject in @rejects { reject.cells.part == row.cells.part }
+      }
+    })
+}
+
+// Whether the reel is this row's, and is forecast from the row's count, the picks of its slot and
+// the reject rate of its part.
+spec fn Export.is_reel_of(
+  self,
+  row: SlotRow,
+  reel: Reel,
+  counted_at: Time,
+  rate: BoardsPerHour,
+) -> Bool {
+  reel.slot == row.slot
+    and reel.part == row.part
+    and (@is_on_job(row.slot) or reel.runout is none)
+    and every used in @job {
+      every reject in @rejects {
+        if used.cells.slot == row.slot and reject.cells.part == row.part {
+          supply = Supply {
+            remaining: row.remaining,
+            picks_per_board: used.cells.picks_per_board,
+            rejects: reject.cells.reject_percent,
+          }
+
+          supply.is_never_late(reel.runout, counted_at, rate)
+            and supply.is_never_early(reel.runout, counted_at, rate)
+        }
+      }
+    }
+}
+
+// Returns where each slot or part is in a file, which may only list it once.
+fn index_rows<T>(file: Str, rows: [Row<T>], key_of: fn(T) -> Text) -> Map<Text, Size> {
+  claim succeeds == has_no_repeats(rows, key_of)
+  claim if succeeds {
+    every at, row in rows { result.get(key_of(row.cells)) == at }
   }
 
-  table
+  claim if succeeds {
+    every key, at in result { at < rows.size and key_of(rows[at].cells) == key }
+  }
+
+  var index = Map<Text, Size>()
+  for at, row in rows {
+    invariant every key, i in index { i < at and key_of(rows[i].cells) == key }
+    invariant every i in 0..at { index.get(key_of(rows[i].cells)) == i }
+
+    key = key_of(row.cells)
+    if index.has(key) {
+      prove index[key] < at and key_of(rows[index[key]].cells) == key_of(rows[at].cells)
+      fail bad_line(file, row.line, "{key} is listed again")
+    }
+
+    index[key] = at
+  }
+
+  index
 }
 
 // Returns a reel with its forecast for each row of slots.csv, in the same order.
-pub fn read_reels(
-  slots_csv: Str,
-  job_csv: Str,
-  rejects_csv: Str,
-  counted_at: Time,
-  rate: BoardsPerHour,
-) -> List<Reel> {
-  slots = read_table<SlotRow>("slots.csv", slots_csv, row => row.slot)
-  job = read_table<JobRow>("job.csv", job_csv, row => row.slot)
-  rejects = read_table<RejectRow>("rejects.csv", rejects_csv, row => row.part)
-  for slot, row in job {
-    if not slots.has(slot) {
-      fail bad_line("job.csv", row.line, "slot {slot} isn't in slots.csv")
+pub fn Export.reels(self, counted_at: Time, rate: BoardsPerHour) -> List<Reel> {
+  claim succeeds == @is_complete()
+  claim if succeeds {
+    result.size == @slots.size
+      and every at, row in @slots { @is_reel_of(row.cells, result[at], counted_at, rate) }
+  }
+
+  slots = index_rows("slots.csv", @slots, row => row.slot)
+  job = index_rows("job.csv", @job, row => row.slot)
+  rejects = index_rows("rejects.csv", @rejects, row => row.part)
+  for row in @job {
+    if not slots.has(row.cells.slot) {
+      fail bad_line("job.csv", row.line, "slot {row.cells.slot} isn't in slots.csv")
     }
   }
 
   var reels = List<Reel>()
-  for slot, row in slots {
-    SlotRow { part, remaining, .. } = row.cells
+  for done, row in @slots {
+    invariant reels.size == done
+    invariant every i in 0..done { @is_reel_of(@slots[i].cells, reels[i], counted_at, rate) }
+
+    SlotRow { slot, part, remaining } = row.cells
+    picks_per_board: Count = if job.get(slot) is some(at) {
+      @job[at].cells.picks_per_board
+    } else {
+      0
+    }
+
     var runout: Time? = none
-    if job.get(slot)?.cells.picks_per_board is some(picks_per_board) and picks_per_board > 0 {
+    if picks_per_board > 0 {
       if part.is_empty() {
         fail bad_line("slots.csv", row.line, "the job uses slot {slot}, but it has no part")
       }
 
-      percent = rejects.get(part)?.cells.reject_percent
+      at = rejects.get(part)
         else fail bad_line("slots.csv", row.line, "part {part} isn't in rejects.csv")
+      percent = @rejects[at].cells.reject_percent
       runout = Supply { remaining, picks_per_board, rejects: percent }.runout(counted_at, rate)
     }
 

@@ -1,11 +1,9 @@
 fn reels_from(slots: Str = "A1,R1,100", job: Str = "A1,2", rejects: Str = "R1,0") -> List<Reel> {
-  read_reels(
+  read_export(
     "slot,part,remaining\n{slots}",
     "slot,picks_per_board\n{job}",
     "part,reject_percent\n{rejects}",
-    1000,
-    60,
-  )
+  ).reels(1000, 60)
 }
 
 fn problem(slots: Str = "A1,R1,100", job: Str = "A1,2", rejects: Str = "R1,0") -> Text {
@@ -29,7 +27,8 @@ test "a slot that the job doesn't use is kept, and needs no part or reject rate"
 
 test "a spreadsheet's export is read" {
   slots = "\u{feff}Remaining, Slot ,Feeder,PART\r\n 100 ,A1,8mm,\"R1\"\r\n,,,\r\n\r\n"
-  expect read_reels(slots, "slot,picks_per_board\nA1,2", "part,reject_percent\nR1,0", 1000, 60)
+  expect read_export(slots, "slot,picks_per_board\nA1,2", "part,reject_percent\nR1,0")
+      .reels(1000, 60)
     == reels_from()
 }
 

@@ -28,6 +28,33 @@ spec fn has_passed(boards: Int, seconds: Int, rate: BoardsPerHour) -> Bool {
   seconds * rate.units > boards * one_board_per_second
 }
 
+// Until the forecast, the line only works on boards that the reel can build. With no forecast, that
+// holds to the end of the calendar.
+pub spec fn Supply.is_never_late(
+  self,
+  forecast: Time?,
+  counted_at: Time,
+  rate: BoardsPerHour,
+) -> Bool {
+  every boards: Int {
+    if has_passed(boards, (forecast else last_time) - counted_at, rate) { @can_build(boards + 1) }
+  }
+}
+
+// A second after the forecast, the line has passed every board that the reel can build.
+pub spec fn Supply.is_never_early(
+  self,
+  forecast: Time?,
+  counted_at: Time,
+  rate: BoardsPerHour,
+) -> Bool {
+  if forecast is some(runout) {
+    every boards: Int {
+      if @can_build(boards) { has_passed(boards, runout + 1 - counted_at, rate) }
+    }
+  }
+}
+
 fn Supply.whole_boards(self) -> Count {
   require @picks_per_board > 0
   claim @can_build(result) and not @can_build(result + 1)
@@ -39,19 +66,8 @@ fn Supply.whole_boards(self) -> Count {
 // Returns when the reel's last whole board is finished, if the line runs without a stop from the
 // time of the count. Returns none if the job doesn't use the reel, or it lasts past `last_time`.
 pub fn Supply.runout(self, counted_at: Time, rate: BoardsPerHour) -> Time? {
-  // Never late: until the forecast, the line only works on boards that the reel can build. With no
-  // forecast, that holds to the end of the calendar.
-  claim every boards: Int {
-    if has_passed(boards, (result else last_time) - counted_at, rate) { @can_build(boards + 1) }
-  }
-
-  // Never needlessly early: a second later, the line has passed every board that the reel can
-  // build.
-  claim if result is some(runout) {
-    every boards: Int {
-      if @can_build(boards) { has_passed(boards, runout + 1 - counted_at, rate) }
-    }
-  }
+  claim @is_never_late(result, counted_at, rate)
+  claim @is_never_early(result, counted_at, rate)
 
   if @picks_per_board == 0 { return none }
   seconds = i128(@whole_boards()) * one_board_per_second / rate.units

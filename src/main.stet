@@ -23,16 +23,14 @@ fn make_report(given: Options, crew: Crew) -> Report {
   folder = given.folder.path()
   local = zone.local(system.time_zone())
   (counted_at, shift) = given.timing(crew.operators.size, Clock.now(), local)
-  reels = exports.read_reels(
+  export = exports.read_export(
     io.read_text("{folder}/slots.csv"),
     io.read_text("{folder}/job.csv"),
     io.read_text("{folder}/rejects.csv"),
-    counted_at,
-    given.boards_per_hour,
   )
 
   Report {
-    plan: Plan(reels, shift),
+    plan: Plan(export.reels(counted_at, given.boards_per_hour), shift),
     names: crew.operators.map(operator => operator.name),
     zone: local,
   }
