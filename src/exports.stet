@@ -31,12 +31,30 @@ fn bad_line(file: Str, line: Int, problem: Str) -> BadExport {
   BadExport { message: "{file}: {problem}, on line {line}" }
 }
 
+spec fn is_cleared(cells: [List<u8>]) -> Bool {
+  cells.all(cell => utf8_chars(cell).all(char => is_blank_char(char)))
+}
+
+spec fn filled_rows(text: [u8]) -> Int {
+  csv.table_of(text, ',').count(cells => not is_cleared(cells))
+}
+
+// How many rows below the header have something in them.
+spec fn rows_in(text: Str) -> Int {
+  filled_rows(csv.after_records(csv.without_bom(text, true), ',', false, 1))
+}
+
 fn read_rows<T: csv.Csv + Owned>(file: Str, text: Str) -> List<Row<T>> {
+  claim if succeeds { result.size == rows_in(text) }
+
   var rows = List<Row<T>>()
   {
     var reader = csv.named_reader(text, ',')
     reader.rename_columns(name => name.trim().lower_ascii())
     while reader.next() {
+      invariant reader.separator_byte() == ',' and not reader.is_exact()
+      invariant rows.size + filled_rows(reader.remaining()) == rows_in(text)
+
       // A spreadsheet writes a row that was cleared as a line of commas.
       if reader.row.all(cell => cell.is_blank()) { continue }
       cells = reader.decode<T>(csv.RecordOptions { trim_cells: true })
@@ -51,6 +69,12 @@ fn read_rows<T: csv.Csv + Owned>(file: Str, text: Str) -> List<Row<T>> {
 }
 
 pub fn read_export(slots_csv: Str, job_csv: Str, rejects_csv: Str) -> Export {
+  claim if succeeds {
+    result.slots.size == rows_in(slots_csv)
+      and result.job.size == rows_in(job_csv)
+      and result.rejects.size == rows_in(rejects_csv)
+  }
+
   Export {
     slots: read_rows<SlotRow>("slots.csv", slots_csv),
     job: read_rows<JobRow>("job.csv", job_csv),

@@ -1,3 +1,5 @@
+import random
+
 fn reels_from(slots: Str = "A1,R1,100", job: Str = "A1,2", rejects: Str = "R1,0") -> List<Reel> {
   read_export(
     "slot,part,remaining\n{slots}",
@@ -30,6 +32,49 @@ test "a spreadsheet's export is read" {
   expect read_export(slots, "slot,picks_per_board\nA1,2", "part,reject_percent\nR1,0")
       .reels(1000, 60)
     == reels_from()
+}
+
+type Note = plain | quoted | two_lines
+
+table note_cell(note: Note) -> Str {
+  :plain     => "7"
+  :quoted    => "\"8mm, 13\"\" reel\""
+  :two_lines => "\"checked\nA9,R9,9\""
+}
+
+data Written { remaining: Count, part: u8, note: Note, is_after_gap: Bool }
+
+test "each row is read from its own cells, wherever the columns are" (
+  first: Written,
+  others: List<Written>,
+  seed: u8,
+  uses_crlf: Bool,
+) {
+  var order = [0, 1, 2, 3], rng = random.new(seed)
+  rng.shuffle(edit order)
+
+  var table: List<List<Text>> = [["slot", "part", "remaining", "note"]]
+  var expected = List<SlotRow>()
+  for index, row in List.filled(1, first) + others {
+    if row.is_after_gap { table.push(["", " ", "", ""]) }
+    table.push(["A{index}", "R{row.part}", "{row.remaining}", note_cell(row.note)])
+    expected.push(SlotRow { slot: "A{index}", part: "R{row.part}", remaining: row.remaining })
+  }
+
+  lines = table.map(cells => order.map(column => cells[column]).join(","))
+  text = lines.join(if uses_crlf { "\r\n" } else { "\n" })
+  expect read_rows<SlotRow>("slots.csv", text).map(row => row.cells) == expected
+}
+
+test "a column that's there twice is refused, even if it's spelled differently" {
+  expect read_rows<SlotRow>(
+    "slots.csv",
+    "slot,part,remaining,Remaining\nA1,R1,100,5",
+  ) fails BadExport { message: "slots.csv: two columns have the same name, on line 1" }
+}
+
+test "a quote that isn't closed doesn't hide the rows after it" {
+  expect problem(job: "A1,\"2\nA2,1") == "job.csv: a quote isn't closed, on line 2"
 }
 
 test "nothing that's missing is guessed" {
