@@ -210,18 +210,48 @@ pub fn Export.reels(self, counted_at: Time, rate: BoardsPerHour) -> List<Reel> {
   reels
 }
 
+pub fn read_crew(crew_csv: Str) -> Crew { crew_of(read_rows<CrewRow>("crew.csv", crew_csv)) }
+
+// Whether these are the people who have the role, in order, each with their own address.
+spec fn are_listed_as(role: Role, people: [smtp.Mailbox], rows: [Row<CrewRow>]) -> Bool {
+  listed = rows.filter(row => row.cells.role == role)
+  people.size == listed.size and every at, person in people {
+    person.name == listed[at].cells.name and person.address.as_str() == listed[at].cells.email
+  }
+}
+
 // A lead who splices too has a row for each role.
-pub fn read_crew(crew_csv: Str) -> Crew {
+fn crew_of(rows: [Row<CrewRow>]) -> Crew {
+  claim if succeeds {
+    are_listed_as(:lead, [result.lead], rows) and are_listed_as(:operator, result.operators, rows)
+  }
+
+  // Someone who was counted twice would get two splices at once.
+  claim if succeeds {
+    every j, later in result.operators {
+      every earlier in result.operators[..j] {
+        unicode.name_key(earlier.name) != unicode.name_key(later.name)
+          and earlier.address.as_str().lower_ascii() != later.address.as_str().lower_ascii()
+      }
+    }
+  }
+
   var leads = List<smtp.Mailbox>(), operators = List<smtp.Mailbox>()
   var names = Set<Text>(), emails = Set<Text>()
-  for row in read_rows<CrewRow>("crew.csv", crew_csv) {
+  for done, row in rows {
+    invariant are_listed_as(:lead, leads, rows[..done])
+    invariant are_listed_as(:operator, operators, rows[..done])
+    invariant every operator in operators {
+      names.has(unicode.name_key(operator.name))
+        and emails.has(operator.address.as_str().lower_ascii())
+    }
+
     CrewRow { name, email, role } = row.cells
     address = smtp.Address.parse(email)
       else fail bad_line("crew.csv", row.line, "{name}'s email isn't a valid address")
     match role {
       :lead => leads.push(smtp.Mailbox { name, address })
       :operator => {
-        // Someone who was counted twice would get two splices at once.
         if not names.add(unicode.name_key(name)) or not emails.add(email.lower_ascii()) {
           fail bad_line(
             "crew.csv",
