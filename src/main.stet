@@ -5,6 +5,7 @@ import smtp
 import system
 import zone
 import ./exports { BadExport, Crew }
+import ./letter { Letter }
 import ./options { BadOption, Options }
 import ./planner { Plan }
 import ./relay { Delivery, Relay }
@@ -29,16 +30,12 @@ fn make_report(given: Options, crew: Crew) -> Report {
     io.read_text("{folder}/rejects.csv"),
   )
 
-  Report {
-    plan: Plan(export.reels(counted_at, given.boards_per_hour), shift),
-    names: crew.operators.map(operator => operator.name),
-    zone: local,
-  }
+  Report { plan: Plan(export.reels(counted_at, given.boards_per_hour), shift), crew, zone: local }
 }
 
 // Returns false if the plan couldn't be printed, which is no reason to hold back the mail.
 fn print_plan(report: Report) -> Bool {
-  io.write_stdout(report.for_lead().body) catch e {
+  io.write_stdout(report.for_lead().body()) catch e {
     say("the plan wasn't printed: {e}")
     return false
   }
@@ -47,15 +44,17 @@ fn print_plan(report: Report) -> Bool {
 }
 
 // Says what became of each mail, and returns true if the relay accepted them all.
-fn mail_plan(report: Report, crew: Crew, through: Relay, sender: smtp.Address) -> Bool {
-  var letters: List<(smtp.Mailbox, report.Letter)> = [(crew.lead, report.for_lead())]
-  for index, operator in crew.operators { letters.push((operator, report.for_operator(index))) }
+fn mail_plan(report: Report, through: Relay, sender: smtp.Address) -> Bool {
+  var letters: List<Letter> = [report.for_lead()]
+  for operator in 0..report.crew.operators.size { letters.push(report.for_operator(operator)) }
 
   var all_accepted = true, is_relay_usable = true
-  for (to, letter) in letters {
+  for letter in take letters {
+    (to, subject) = (letter.to, letter.subject)
+
     // Trying a wrong password once for each person could lock the account.
     delivery: Delivery = if is_relay_usable {
-      through.send(sender, to, letter.subject, letter.body)
+      through.send(sender, to, subject, letter.body())
     } else {
       :not_sent("the relay couldn't be used")
     }
@@ -88,9 +87,7 @@ fn run(given: Options) -> Exit {
   through: Relay? = if given.dry_run { none } else { given.load_relay() }
 
   var is_delivered = print_plan(report)
-  if through is some(chosen) and not mail_plan(report, crew, chosen, sender) {
-    is_delivered = false
-  }
+  if through is some(chosen) and not mail_plan(report, chosen, sender) { is_delivered = false }
 
   if not is_delivered { return :not_delivered }
   if report.plan.reels_with(:uncovered).is_empty() { :all_covered } else { :some_uncovered }

@@ -1,20 +1,110 @@
 // Puts a plan into words, for the lead and for each operator.
-import unicode
+part proofs/report
+
 import zone { Zone }
+import ./exports { Crew }
 import ./forecast { Time }
+import ./letter { Letter, Section }
 import ./local_time
-import ./planner { Plan, Reel, Splice }
+import ./planner { Entry, Plan, Reel, Splice }
 
-pub data Letter { subject: Text, body: Text }
+// The plan numbers its operators by their places in the crew.
+pub data Report { plan: Plan, crew: Crew, zone: Zone }
+  where crew.operators.size == plan.shift.operators
 
-// `names` has a name for each of the plan's operators.
-pub data Report { plan: Plan, names: List<Text>, zone: Zone }
-  where names.size == plan.shift.operators
+spec fn Report.shows_time(self, cell: Str, time: Time) -> Bool {
+  cell == local_time.relative_to(@plan.shift.start, time, @zone)
+}
+
+// Whether the row has the reel's slot, part and runout, from this column on.
+spec fn Report.shows_reel(self, row: [Text], column: Int, reel: Reel) -> Bool {
+  0 <= column <= row.size - 3
+    and row[column] == reel.slot
+    and row[column + 1] == reel.part
+    and match reel.runout {
+      some(runout) => @shows_time(row[column + 2], runout)
+      none => row[column + 2] == "not on this job"
+    }
+}
+
+spec fn Report.shows_splice(self, row: [Text], reel: Reel, splice: Splice) -> Bool {
+  @shows_reel(row, 2, reel)
+    and @shows_time(row[0], splice.start)
+    and @shows_time(row[1], splice.end)
+}
+
+spec fn Report.lists_reels(self, section: Section, entries: [Entry]) -> Bool {
+  section.rows.size == entries.size
+    and every at, entry in entries { @shows_reel(section.rows[at], 0, entry.reel) }
+}
+
+spec fn Report.lists_splices(self, section: Section, splices: [(Reel, Splice)]) -> Bool {
+  section.rows.size == splices.size
+    and every at, pair in splices { @shows_splice(section.rows[at], pair.0, pair.1) }
+}
+
+spec fn splices_of(entries: [Entry]) -> [(Reel, Splice)] {
+  entries.filter_map(entry => match entry.outcome {
+    :splice(splice) => some((entry.reel, splice))
+    :uncovered | :not_due => none
+  })
+}
+
+// The plan's splices, in the order that they begin.
+spec fn Report.schedule(self) -> [(Reel, Splice)] {
+  splices_of(@plan.entries).sorted_by(pair => pair.1.start)
+}
+
+// How many of the section's rows have this slot in this column.
+spec fn mentions(section: Section, column: Int, slot: Str) -> Int {
+  section.rows.count(row => row.get(column) == slot)
+}
+
+// Whether this is the lead's letter, with the uncovered reels first.
+pub spec fn Report.is_whole_plan(self, letter: Letter) -> Bool {
+  [uncovered, spliced, not_due] = letter.sections else return false
+  letter.to == @crew.lead
+    and uncovered.title == "UNCOVERED"
+    and uncovered.columns == ["Slot", "Part", "Runs out", "Why"]
+    and @lists_reels(uncovered, @plan.entries.filter(entry => entry.outcome is :uncovered))
+    and spliced.title == "SPLICES"
+    and spliced.columns == ["From", "To", "Slot", "Part", "Runs out", "Operator"]
+    and @lists_splices(spliced, @schedule())
+    and (every at, pair in @schedule() {
+      @crew.operators.get(pair.1.operator) is some(operator)
+        and spliced.rows[at].get(5) == operator.name
+    })
+    and not_due.title == "NO SPLICE THIS SHIFT"
+    and not_due.columns == ["Slot", "Part", "Runs out"]
+    and @lists_reels(not_due, @plan.entries.filter(entry => entry.outcome is :not_due))
+}
+
+// Whether this is the operator's letter, with all of their splices and nobody else's.
+pub spec fn Report.is_list_for(self, operator: Int, letter: Letter) -> Bool {
+  [section] = letter.sections else return false
+  @crew.operators.get(operator) == letter.to
+    and section.columns == ["From", "To", "Slot", "Part", "Runs out"]
+    and @lists_splices(section, @schedule().filter(pair => pair.1.operator == operator))
+}
 
 pub fn Report.for_lead(self) -> Letter {
+  claim @is_whole_plan(result)
+  claim result.subject.starts_with("All covered")
+    == @plan.entries.all(entry => entry.outcome is not :uncovered)
+
+  // No slot is lost or shown twice.
+  claim every slot: Text {
+    mentions(result.sections[0], 0, slot)
+        + mentions(result.sections[1], 2, slot)
+        + mentions(result.sections[2], 0, slot)
+      == @plan.entries.count(entry => entry.reel.slot == slot)
+  } by {
+    shows_each_entry_once(self, result, slot)
+  }
+
   uncovered = @plan.reels_with(:uncovered).map(reel => @reel_cells(reel) + [@why_uncovered(reel)])
-  splices =
-    @splices().map(((reel, splice)) => @splice_cells(reel, splice) + [@names[splice.operator]])
+  splices = @splices()
+    .map(((reel, splice)) => @splice_cells(reel, splice) + [@crew.operators[splice.operator].name])
   not_due = @plan.reels_with(:not_due).map(reel => @reel_cells(reel))
 
   verdict = if uncovered.is_empty() {
@@ -23,40 +113,54 @@ pub fn Report.for_lead(self) -> Letter {
     "{uncovered.size.with_noun("reel")} UNCOVERED"
   }
 
-  body = [
-    "Splice plan for {@period()}\n",
-    section("UNCOVERED", reel_columns + ["Why"], uncovered),
-    section("SPLICES", splice_columns + ["Operator"], splices),
-    section("NO SPLICE THIS SHIFT", reel_columns, not_due),
-  ]
-
-  Letter { subject: "{verdict}: splice plan from {@start()}", body: body.join("\n") }
+  Letter {
+    to: @crew.lead,
+    subject: "{verdict}: splice plan from {@start()}",
+    opening: "Splice plan for {@period()}",
+    sections: [
+      Section { title: "UNCOVERED", columns: reel_columns + ["Why"], rows: uncovered },
+      Section { title: "SPLICES", columns: splice_columns + ["Operator"], rows: splices },
+      Section { title: "NO SPLICE THIS SHIFT", columns: reel_columns, rows: not_due },
+    ],
+  }
 }
 
 pub fn Report.for_operator(self, operator: Size) -> Letter {
+  require operator < @crew.operators.size
+  claim @is_list_for(operator, result)
+
   splices = @splices()
     .filter(((_, splice)) => splice.operator == operator)
     .map(((reel, splice)) => @splice_cells(reel, splice))
 
-  body = [
-    "{@names[operator]}'s splices for {@period()}\nThis replaces any earlier list for that time.\n",
-    section("SPLICES", splice_columns, splices),
-  ]
-
+  to = @crew.operators[operator]
   Letter {
+    to,
     subject: "{splices.size.with_noun("splice")} for you from {@start()}",
-    body: body.join("\n"),
+    opening: "{to.name}'s splices for {@period()}\nThis replaces any earlier list for that time.",
+    sections: [Section { title: "SPLICES", columns: splice_columns, rows: splices }],
   }
 }
 
 // Returns the splices in the order that they begin.
 fn Report.splices(self) -> List<(Reel, Splice)> {
+  claim result == @schedule()
+
   var splices = List<(Reel, Splice)>()
-  for entry in @plan.entries {
+  for at, entry in @plan.entries {
+    invariant splices == splices_of(@plan.entries[..at])
+
     if entry.outcome is :splice(splice) { splices.push((entry.reel, splice)) }
   }
 
-  splices.sort_by(((_, splice)) => splice.start)
+  prove splices == splices_of(@plan.entries)
+  splices.sort_by(pair => pair.1.start)
+  proof stable_sorts_agree(
+    splices,
+    @schedule(),
+    splices_of(@plan.entries),
+    (a, b) => a.1.start < b.1.start,
+  )
   splices
 }
 
@@ -86,10 +190,3 @@ fn Report.splice_cells(self, reel: Reel, splice: Splice) -> List<Text> {
 fn Report.time(self, time: Time) -> Text { local_time.relative_to(@plan.shift.start, time, @zone) }
 fn Report.start(self) -> Text { local_time.in_full(@plan.shift.start, @zone) }
 fn Report.period(self) -> Text { "{@start()} to {@time(@plan.shift.end)}" }
-
-fn section(title: Str, columns: [Text], take rows: List<List<Text>>) -> Text {
-  if rows.is_empty() { return "{title}: none\n" }
-  heading = "{title}: {rows.size}\n"
-  rows.insert(0, copy columns)
-  heading + unicode.format_table(rows, [])
-}

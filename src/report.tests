@@ -1,6 +1,12 @@
+import smtp
 import ./planner { Shift }
 
 const six_oclock = 1_799_301_600  // On 7 January 2027, in UTC.
+
+fn person(name: Str) -> smtp.Mailbox {
+  address = smtp.Address.parse("{name}@x.test") else panic("that's an address")
+  smtp.Mailbox { name, address }
+}
 
 // Each reel runs out this many minutes after six, and its slot is named after its position.
 fn report_of(minutes: [Int?], names: [Text]) -> Report {
@@ -22,15 +28,17 @@ fn report_of(minutes: [Int?], names: [Text]) -> Report {
     handover: 1800,
   }
 
-  Report { plan: Plan(reels, shift), names: copy names, zone: Zone.new_utc() }
+  crew = Crew { lead: person("Lee"), operators: names.map(name => person(name)) }
+  Report { plan: Plan(reels, shift), crew, zone: Zone.new_utc() }
 }
 
 fn busy_report() -> Report { report_of([none, 90, 1500, 5, 4, 5, 3, -10], ["Ann", "Bo"]) }
 
 test "the lead gets the whole plan, with the uncovered reels first" {
   letter = busy_report().for_lead()
+  expect letter.to.address.as_str() == "Lee@x.test"
   expect letter.subject == "3 reels UNCOVERED: splice plan from Thu 7 Jan 2027 06:00:00 UTC"
-  expect letter.body == """
+  expect letter.body() == """
     Splice plan for Thu 7 Jan 2027 06:00:00 UTC to 14:00:00
 
     UNCOVERED: 3
@@ -55,8 +63,9 @@ test "the lead gets the whole plan, with the uncovered reels first" {
 
 test "an operator gets only their own splices" {
   letter = busy_report().for_operator(0)
+  expect letter.to.address.as_str() == "Ann@x.test"
   expect letter.subject == "2 splices for you from Thu 7 Jan 2027 06:00:00 UTC"
-  expect letter.body == """
+  expect letter.body() == """
     Ann's splices for Thu 7 Jan 2027 06:00:00 UTC to 14:00:00
     This replaces any earlier list for that time.
 
@@ -71,17 +80,15 @@ test "an operator gets only their own splices" {
 test "a quiet shift says so" {
   report = report_of([90], ["Ann", "Bo"])
   expect report.for_lead().subject.starts_with("All covered: ")
-  expect report.for_lead().body.contains("UNCOVERED: none\n")
-  expect report.for_operator(1).body.ends_with("SPLICES: none\n")
+  expect report.for_lead().body().contains("UNCOVERED: none\n")
+  expect report.for_operator(1).body().ends_with("SPLICES: none\n")
 }
 
 type Minutes = Int where -5 <= it <= 20
 type CrewSize = Int where 0 <= it <= 3
 
-fn rows_for(slot: Str, letter: Letter) -> List<Text> {
-  letter.body.lines()
-    .filter(line => line.words().has(slot))
-    .map(line => line.words().list().join(" "))
+fn rows_for(slot: Str, body: Str) -> List<Text> {
+  body.lines().filter(line => line.words().has(slot)).map(line => line.words().list().join(" "))
 }
 
 test "the lead sees each slot once, and an operator sees just the rows that the lead has for them" (
@@ -90,8 +97,8 @@ test "the lead sees each slot once, and an operator sees just the rows that the 
 ) {
   names = List.filled_by(crew_size, index => "operator{index}")
   report = report_of(minutes.map(lasts => lasts.map(n => Int(n))), names)
-  lead = report.for_lead()
-  letters = List.filled_by(crew_size, operator => report.for_operator(operator))
+  lead = report.for_lead().body()
+  letters = List.filled_by(crew_size, operator => report.for_operator(operator).body())
   for index in 0..minutes.size {
     [lead_row] = rows_for("s{index}", lead) else panic("the slot isn't there exactly once")
     for operator, letter in letters {
