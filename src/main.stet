@@ -18,6 +18,11 @@ table Exit       | code: u8 {
   not_delivered  | 3
 }
 
+// The claims of these functions cover all that the program sends.
+claim never uses network except [Relay.send]
+claim never uses Relay.send except [mail_plan]
+claim never uses mail_plan except [run]
+
 fn say(message: Str) { io.print_error("splice-mailer: {message}") }
 
 fn make_report(given: Options, crew: Crew) -> Report {
@@ -43,28 +48,77 @@ fn print_plan(report: Report) -> Bool {
   true
 }
 
+// The lead comes first, and then the operators.
+spec fn person_at(turn: Int, crew: Crew) -> smtp.Mailbox? {
+  if turn == 0 { crew.lead } else { crew.operators.get(turn - 1) }
+}
+
 // Says what became of each mail, and returns true if the relay accepted them all.
 fn mail_plan(report: Report, through: Relay, sender: smtp.Address) -> Bool {
+  // Each person is sent their own letter, once, unless the relay has turned out to be unusable.
+  claim before Relay.send(_, _, letter) {
+    turn = Relay.send.calls.size
+    if turn == 0 { report.is_whole_plan(letter) } else { report.is_list_for(turn - 1, letter) }
+  }
+
+  claim Relay.send.calls.size == 1 + report.crew.operators.size
+    or Relay.send returned :relay_unusable(_)
+  claim before Relay.send(_, _, _) { Relay.send never returned :relay_unusable(_) }
+
+  // The lead is told of each person's mail, and only hears that it went if the relay accepted it.
+  claim tell.calls.size == 1 + report.crew.operators.size
+  claim before tell(to, delivery) {
+    person_at(tell.calls.size, report.crew) == to
+      and if Relay.send.calls.size > tell.calls.size {
+        last Relay.send returned answer and answer == delivery
+      } else {
+        delivery is :not_sent(_)
+      }
+  }
+
+  claim result == every Relay.send(_, _, _) returned delivery { delivery is :accepted }
+
   var letters: List<Letter> = [report.for_lead()]
-  for operator in 0..report.crew.operators.size { letters.push(report.for_operator(operator)) }
+  for operator in 0..report.crew.operators.size {
+    invariant letters.size == 1 + operator and report.is_whole_plan(letters[0])
+    invariant every at in 1..letters.size { report.is_list_for(at - 1, letters[at]) }
+
+    letters.push(report.for_operator(operator))
+  }
 
   var all_accepted = true, is_relay_usable = true
-  for letter in take letters {
-    (to, subject) = (letter.to, letter.subject)
+  for turn, letter in take letters {
+    invariant tell.calls.size == turn
+    invariant Relay.send.calls.size <= turn
+    invariant if is_relay_usable { Relay.send.calls.size == turn }
+    invariant is_relay_usable == Relay.send never returned :relay_unusable(_)
+    invariant all_accepted == every Relay.send(_, _, _) returned delivery { delivery is :accepted }
+
+    prove if turn == 0 {
+      report.is_whole_plan(letter)
+    } else {
+      report.is_list_for(turn - 1, letter)
+    }
+
+    to = letter.to
 
     // Trying a wrong password once for each person could lock the account.
     delivery: Delivery = if is_relay_usable {
-      through.send(sender, to, subject, letter.body())
+      through.send(sender, letter)
     } else {
       :not_sent("the relay couldn't be used")
     }
 
-    say("{to.name} <{to.address.as_str()}>: {describe(delivery)}")
+    tell(to, delivery)
     if delivery is not :accepted { all_accepted = false }
     if delivery is :relay_unusable(_) { is_relay_usable = false }
   }
 
   all_accepted
+}
+
+fn tell(to: smtp.Mailbox, delivery: Delivery) {
+  say("{to.name} <{to.address.as_str()}>: {describe(delivery)}")
 }
 
 fn describe(delivery: Delivery) -> Text {

@@ -6,6 +6,7 @@ import smtp
 import tasks
 import tls { Tls }
 import uuid
+import ./letter { Letter }
 import ./password { Password }
 
 // A relay that hangs mustn't keep the lead waiting while the first splices fall due.
@@ -30,18 +31,19 @@ pub type Delivery =
 
 type Stopped { reason: Text }
 
-pub fn Relay.send(
-  self,
-  sender: smtp.Address,
-  to: smtp.Mailbox,
-  subject: Str,
-  body: Str,
-) -> Delivery {
+pub fn Relay.send(self, sender: smtp.Address, take letter: Letter) -> Delivery {
+  // The letter goes to its own recipient, and to nobody else.
+  claim before smtp.Client.new(_, _, recipients, _) { recipients == [letter.to.address] }
+  claim before smtp.Mail.write(mail, _, _, _) {
+    mail.to == [letter.to] and mail.subject == letter.subject and mail.text == letter.body()
+  }
+
+  (to, subject) = (letter.to, letter.subject)
   mail = smtp.Mail {
     sender: smtp.Mailbox { name: "Splice mailer", address: sender },
     to: [to],
     subject,
-    text: body,
+    text: letter.body(),
   }
 
   var message = ""

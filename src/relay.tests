@@ -41,10 +41,9 @@ fn send_to(script: [Str], encryption: Encryption = :off, signs_in: Bool = false)
   }
 
   address = smtp.Address.parse("ann@x.test") else panic("that's an address")
-  (delivery, heard) = tasks.all(
-    () => relay.send(address, smtp.Mailbox { name: "Ann", address }, "Splices", "None today."),
-    () => play(listener, script),
-  )
+  to = smtp.Mailbox { name: "Ann", address }
+  letter = Letter { to, subject: "Splices", opening: "None today.", sections: [] }
+  (delivery, heard) = tasks.all(() => relay.send(address, letter), () => play(listener, script))
 
   Session { delivery, heard }
 }

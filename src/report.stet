@@ -62,6 +62,7 @@ spec fn mentions(section: Section, column: Int, slot: Str) -> Int {
 
 // Whether this is the lead's letter, with the uncovered reels first.
 pub spec fn Report.is_whole_plan(self, letter: Letter) -> Bool {
+  opaque
   [uncovered, spliced, not_due] = letter.sections else return false
   letter.to == @crew.lead
     and uncovered.title == "UNCOVERED"
@@ -81,6 +82,7 @@ pub spec fn Report.is_whole_plan(self, letter: Letter) -> Bool {
 
 // Whether this is the operator's letter, with all of their splices and nobody else's.
 pub spec fn Report.is_list_for(self, operator: Int, letter: Letter) -> Bool {
+  opaque
   [section] = letter.sections else return false
   @crew.operators.get(operator) == letter.to
     and section.columns == ["From", "To", "Slot", "Part", "Runs out"]
