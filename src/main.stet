@@ -26,6 +26,23 @@ claim never uses mail_plan except [run]
 fn say(message: Str) { io.print_error("splice-mailer: {message}") }
 
 fn make_report(given: Options, crew: Crew) -> Report {
+  claim if succeeds { result.crew == crew }
+
+  // The plan is for the shift that was asked for, and has each of the export's reels once.
+  claim if succeeds {
+    any Options.timing(asked, _, _, local) returned (counted_at, shift) {
+      identical(asked, given)
+        and identical(result.zone, local)
+        and result.plan.shift == shift
+        and any exports.read_export(_, _, _) returned export {
+          is_permutation(
+            result.plan.entries.map(entry => entry.reel),
+            export.reels(counted_at, given.boards_per_hour),
+          )
+        }
+    }
+  }
+
   folder = given.folder.path()
   local = zone.local(system.time_zone())
   (counted_at, shift) = given.timing(crew.operators.size, Clock.now(), local)
@@ -40,6 +57,8 @@ fn make_report(given: Options, crew: Crew) -> Report {
 
 // Returns false if the plan couldn't be printed, which is no reason to hold back the mail.
 fn print_plan(report: Report) -> Bool {
+  claim if result { io.printed() == report.for_lead().body().bytes }
+
   io.write_stdout(report.for_lead().body()) catch e {
     say("the plan wasn't printed: {e}")
     return false
@@ -134,6 +153,26 @@ fn run(given: Options) -> Exit {
 
   // All of the input is checked before anything is mailed.
   claim if fails { Relay.send never called }
+
+  // There's one plan, for the crew that was read, and it's both printed and mailed.
+  claim make_report.calls.size <= 1 and mail_plan.calls.size <= 1
+  claim before make_report(asked, crew) {
+    identical(asked, given) and last exports.read_crew returned listed and listed == crew
+  }
+
+  claim before print_plan(printed) { last make_report returned made and identical(made, printed) }
+  claim before mail_plan(mailed, _, _) {
+    last make_report returned made and identical(made, mailed)
+  }
+
+  // The exit code hides neither a lost mail nor an uncovered reel.
+  claim if succeeds {
+    is_delivered = print_plan returned true and (given.dry_run or mail_plan returned true)
+    any make_report(_, _) returned made {
+      is_covered = made.plan.entries.all(entry => entry.outcome is not :uncovered)
+      result.code == if not is_delivered { 3 } else if is_covered { 0 } else { 1 }
+    }
+  }
 
   crew = exports.read_crew(io.read_text("{given.folder.path()}/crew.csv"))
   report = make_report(given, crew)

@@ -71,6 +71,20 @@ fn Options.start_time(self, now: Moment, local: Zone) -> Time {
 
 // Returns when the counts were taken, and the shift to plan.
 pub fn Options.timing(self, operators: Size, now: Moment, local: Zone) -> (Time, Shift) {
+  claim if succeeds {
+    (counted_at, shift) = result
+    counted_at == local_time.parse(@counted_at, local)
+      and shift.end == local_time.parse(@shift_end, local)
+      and (if @start is some(text) { shift.start == local_time.parse(text, local) })
+      and shift.operators == operators
+      and shift.splice_time == @splice_time.seconds()
+      and shift.margin == @margin.seconds()
+      and shift.handover == @handover.seconds()
+  }
+
+  // Nobody is mailed a splice that should already have begun.
+  claim if succeeds and not @dry_run { result.1.start >= now.seconds() }
+
   counted_at = read_time("--counted-at", @counted_at, local)
   end = read_time("--shift-end", @shift_end, local)
   start = @start_time(now, local)
