@@ -17,6 +17,10 @@ pub fn sign_in(
   password: Password,
   connection: net.Conn,
 ) -> smtp.Step {
+  proved require client.is_consistent()
+  claim before net.Conn.add(_, bytes) { bytes.is_empty() or (old client).can_sign_in() }
+  claim client.is_consistent() and client.can_sign_in() == (old client).can_sign_in()
+
   var credentials = List<u8>()
   step = client.sign_in(user, reveal password, edit credentials)
   connection.add(credentials)

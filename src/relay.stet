@@ -38,6 +38,11 @@ pub fn Relay.send(self, sender: smtp.Address, take letter: Letter) -> Delivery {
     mail.to == [letter.to] and mail.subject == letter.subject and mail.text == letter.body()
   }
 
+  claim never uses password.sign_in except [Relay.converse]
+
+  // It only counts as accepted if the relay said so.
+  claim if result is :accepted { Relay.converse returned _ }
+
   (to, subject) = (letter.to, letter.subject)
   mail = smtp.Mail {
     sender: smtp.Mailbox { name: "Splice mailer", address: sender },
@@ -78,11 +83,31 @@ fn failed_delivery(client: smtp.Client, reason: Str) -> Delivery {
 
 // Returns once the relay has accepted the message.
 fn Relay.converse(self, edit client: smtp.Client, message: Str) {
+  proved require client.is_consistent()
+  proved require if client.can_sign_in() { @encryption is :implicit }
+
+  // The client only gives out the password once the relay's certificate has been accepted.
+  claim before password.sign_in(asking, _, _, _) {
+    not asking.can_sign_in() or Tls.connect returned :secured
+  }
+
+  claim before Tls.connect(_, host, _, _, _) { host == @peer.host }
+  claim net.connect.calls.size <= 1
+  claim if succeeds { smtp.Client.read returned :sent }
+  claim before smtp.Client.write_data(_, data, _) { data == message.bytes }
+
   connection = net.connect(@peer.host, @peer.port)
   if @encryption is :implicit { @secure(connection) }
 
   var step: smtp.Step = :need_input, out = List<u8>()
   loop {
+    invariant client.is_consistent()
+    invariant step is not :sent or smtp.Client.read returned :sent
+    invariant if step is :start_tls { client.is_waiting_for_tls_handshake() }
+    invariant if step is :send_body { client.is_in_body() }
+    invariant if step is :sign_in { not client.is_finished() }
+    invariant not client.can_sign_in() or Tls.connect returned :secured
+
     step = match step {
       :need_input => {
         connection.add(out)

@@ -69,6 +69,8 @@ test "a mail is handed over" with fake_net {
 test "a refusal says what was refused" with fake_net {
   expect send_to(["554 busy"]).delivery
     == :relay_unusable("the relay answered the connection with code 554")
+  expect send_to(["220 hi", "250 hi", "550 not you"]).delivery
+    == :not_sent("the relay answered the sender's address with code 550")
   expect send_to(["220 hi", "250 hi", "250 sender", "550 who?"]).delivery
     == :not_sent("the relay answered the recipient's address with code 550")
   expect send_to(up_to_message + ["451 later"]).delivery
@@ -98,6 +100,27 @@ test "the password isn't sent without TLS" with fake_net {
   session = send_to(["220 hi", "250-hi\r\n250 AUTH PLAIN"], each(:starttls, :off), signs_in: true)
   expect session.delivery == :relay_unusable("the relay doesn't offer STARTTLS")
   expect not session.heard.contains("AUTH")
+}
+
+test "the password isn't sent if the relay backs out of STARTTLS" with fake_net {
+  offer: List<Str> = ["220 hi", "250-hi\r\n250-STARTTLS\r\n250 AUTH PLAIN"]
+  session = send_to(offer + ["454 not now", "235 welcome"], :starttls, signs_in: true)
+  expect session.delivery == :relay_unusable("the relay answered STARTTLS with code 454")
+  expect not session.heard.contains("AUTH")
+}
+
+test "a mail isn't sent without the login that was asked for" with fake_net {
+  session = send_to(up_to_login[..4] + ["250 hi", "250 sender"], :starttls, signs_in: true)
+  expect session.delivery == :relay_unusable("the relay doesn't take a password")
+  expect not session.heard.contains("MAIL")
+}
+
+test "no reply after the login is quoted, whatever it answers" with fake_net {
+  later: List<Str> = ["235 welcome"] + up_to_message[2..]
+  echo = each("550 hunter2", "451-hunter2\r\n451 hunter2", "hunter2", "334 hunter2")
+  session = send_to(up_to_login + later[..each(0..5)] + [echo], :starttls, signs_in: true)
+  expect session.delivery is not :accepted
+  expect not "{session.delivery}".contains("hunter2")
 }
 
 test "a relay that echoes the password isn't quoted" with fake_net {
