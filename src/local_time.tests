@@ -30,3 +30,26 @@ test "a time shows its date, year and zone only where they differ" {
 test "any time can be shown" (reference: Time, time: Time) {
   expect relative_to(reference, time, berlin()).has(':')
 }
+
+type DayAndNight = Int where 0 <= it < 36 * 3600
+
+// This spans a midnight, and the hour that comes twice.
+test "a time is shown as a wall clock would show it" (elapsed: DayAndNight) {
+  start = at("2027-10-30T00:00")
+  for later in [elapsed, 36 * 3600 - 1 - elapsed, 25 * 3600 + elapsed % (3 * 3600)] {
+    is_winter = later >= 27 * 3600
+    wall = if is_winter { later - 3600 } else { later }
+    digits = [wall / 3600 % 24, wall / 60 % 60, wall % 60].map(n => n.zero_pad(2)).join(":")
+    day = if wall >= 24 * 3600 { "31 Oct " } else { "" }
+    shown = "{day}{digits}{if is_winter { " CET" } else { "" }}"
+    expect relative_to(start, Time(start + later), berlin()) == shown
+  }
+}
+
+test "two times never look alike, in either of the hours that come twice" {
+  start = at(each("2027-10-30T22:00", "2027-10-31T02:10+02:00", "2027-10-31T02:10+01:00"))
+  var seen = Set<Text>()
+  for hours in -48..400 * 24 {
+    expect seen.add(relative_to(start, Time(start + hours * 3600), berlin()))
+  }
+}

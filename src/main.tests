@@ -69,6 +69,39 @@ test "the splice time, the margin and the handover can be chosen" with scenarios
   })
 }
 
+// The clocks go back at 03:00, so A1's 98 boards take from 01:50 to 02:28.
+test "a night shift is planned in real time, and shown in local time" with scenarios {
+  with_export(() => {
+    night = "--counted-at 2027-10-31T01:50 --start 2027-10-31T01:55 --shift-end 2027-10-31T06:00"
+    result =
+      run_command("TZ=CET-1CEST,M3.5.0,M10.5.0/3 line --dry-run --boards-per-hour 60 {night}")
+    expect result == CommandResult {
+      stdout: """
+        Splice plan for Sun 31 Oct 2027 01:55:00 CEST to 06:00:00 CET
+
+        UNCOVERED: none
+
+        SPLICES: 2
+        From          To            Slot  Part  Runs out      Operator
+        02:32:00      02:35:00      A2    C1    02:40:00      Ann
+        02:20:00 CET  02:23:00 CET  A1    R1    02:28:00 CET  Bo
+
+        NO SPLICE THIS SHIFT: 1
+        Slot  Part  Runs out
+        A3    U1    15:50:00 CET
+
+        """,
+    }
+  })
+}
+
+test "a time zone that isn't known is refused" with scenarios {
+  with_export(() => {
+    result = run_command("TZ=Europe/Nowhere line {timing} --dry-run")
+    expect result.exit_code == 2 and result.stdout == ""
+  })
+}
+
 test "times that don't fit together are refused" with scenarios {
   with_export(() => {
     expect preview("--start 2027-01-07T05:49")

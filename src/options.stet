@@ -84,6 +84,7 @@ pub fn Options.timing(self, operators: Size, now: Moment, local: Zone) -> (Time,
 
   // Nobody is mailed a splice that should already have begun.
   claim if succeeds and not @dry_run { result.1.start >= now.seconds() }
+  claim if succeeds and @start is none { 120 <= result.1.start - now.seconds() < 180 }
 
   counted_at = read_time("--counted-at", @counted_at, local)
   end = read_time("--shift-end", @shift_end, local)
