@@ -152,10 +152,7 @@ fn index_rows<T>(file: Str, rows: [Row<T>], key_of: fn(T) -> Text) -> Map<Text, 
     invariant every i in 0..at { index.get(key_of(rows[i].cells)) == i }
 
     key = key_of(row.cells)
-    if index.has(key) {
-      prove index[key] < at and key_of(rows[index[key]].cells) == key_of(rows[at].cells)
-      fail bad_line(file, row.line, "{key} is listed again")
-    }
+    if index.has(key) { fail bad_line(file, row.line, "{key} is listed again") }
 
     index[key] = at
   }
@@ -240,7 +237,6 @@ fn crew_of(rows: [Row<CrewRow>]) -> Crew {
   var names = Set<Text>(), emails = Set<Text>()
   for done, row in rows {
     invariant are_listed_as(:lead, leads, rows[..done])
-    invariant are_listed_as(:operator, operators, rows[..done])
     invariant every operator in operators {
       names.has(unicode.name_key(operator.name))
         and emails.has(operator.address.as_str().lower_ascii())

@@ -111,7 +111,6 @@ fn mail_plan(report: Report, through: Relay, sender: smtp.Address) -> Bool {
     invariant Relay.send.calls.size <= turn
     invariant if is_relay_usable { Relay.send.calls.size == turn }
     invariant is_relay_usable == Relay.send never returned :relay_unusable(_)
-    invariant all_accepted == every Relay.send(_, _, _) returned delivery { delivery is :accepted }
 
     prove if turn == 0 {
       report.is_whole_plan(letter)

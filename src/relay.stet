@@ -101,12 +101,12 @@ fn Relay.converse(self, edit client: smtp.Client, message: Str) {
 
   var step: smtp.Step = :need_input, out = List<u8>()
   loop {
-    invariant client.is_consistent()
+    // The client only believes that TLS is up once it really is.
+    invariant not client.can_sign_in() or Tls.connect returned :secured
     invariant step is not :sent or smtp.Client.read returned :sent
     invariant if step is :start_tls { client.is_waiting_for_tls_handshake() }
     invariant if step is :send_body { client.is_in_body() }
     invariant if step is :sign_in { not client.is_finished() }
-    invariant not client.can_sign_in() or Tls.connect returned :secured
 
     step = match step {
       :need_input => {

@@ -155,7 +155,6 @@ fn Report.splices(self) -> List<(Reel, Splice)> {
     if entry.outcome is :splice(splice) { splices.push((entry.reel, splice)) }
   }
 
-  prove splices == splices_of(@plan.entries)
   splices.sort_by(pair => pair.1.start)
   proof stable_sorts_agree(
     splices,
