@@ -207,7 +207,13 @@ pub fn Export.reels(self, counted_at: Time, rate: BoardsPerHour) -> List<Reel> {
   reels
 }
 
-pub fn read_crew(crew_csv: Str) -> Crew { crew_of(read_rows<CrewRow>("crew.csv", crew_csv)) }
+pub fn read_crew(crew_csv: Str) -> Crew {
+  claim if succeeds {
+    any crew_of(rows) returned crew { crew == result and rows.size == rows_in(crew_csv) }
+  }
+
+  crew_of(read_rows<CrewRow>("crew.csv", crew_csv))
+}
 
 // Whether these are the people who have the role, in order, each with their own address.
 spec fn are_listed_as(role: Role, people: [smtp.Mailbox], rows: [Row<CrewRow>]) -> Bool {

@@ -57,6 +57,7 @@ fn make_report(given: Options, crew: Crew) -> Report {
 
 // Returns false if the plan couldn't be printed, which is no reason to hold back the mail.
 fn print_plan(report: Report) -> Bool {
+  claim result == io.write_stdout returned _
   claim if result { io.printed() == report.for_lead().body().bytes }
 
   io.write_stdout(report.for_lead().body()) catch e {
@@ -140,6 +141,8 @@ fn tell(to: smtp.Mailbox, delivery: Delivery) {
 }
 
 fn describe(delivery: Delivery) -> Text {
+  claim result.starts_with("mailed") == (delivery is :accepted)
+
   match delivery {
     :accepted => "mailed"
     :not_sent(reason) | :relay_unusable(reason) => "NOT MAILED: {reason}"
