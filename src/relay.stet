@@ -40,6 +40,13 @@ pub fn Relay.send(self, sender: smtp.Address, take letter: Letter) -> Delivery {
 
   claim never uses password.sign_in except [Relay.converse]
 
+  // It gets exactly one try, unless it can't be written as a mail.
+  claim Relay.converse.calls.size <= 1
+  claim Relay.converse called or smtp.Mail.write failed _
+  claim before Relay.converse(_, _, sent) {
+    any smtp.Mail.write(_, _, _, written) returned _ { written == sent }
+  }
+
   // It only counts as accepted if the relay said so.
   claim if result is :accepted { Relay.converse returned _ }
 
