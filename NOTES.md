@@ -11,6 +11,9 @@
   the parts on the reel, which gives an earlier runout than a share of the parts placed would.
 - **Is a window longer than its splice?** Here it's exactly as long, and every splice takes the same
   time. The lead has to count the walk between feeders in that time.
+- **Should a cell that spans lines be refused?** It's valid CSV, so it's accepted in a column that's
+  ignored. But two stray quotes typed by hand, such as ditto marks, make one such cell of the rows
+  between them. A slot whose row in job.csv is lost that way is shown as "not on this job".
 
 ## Rules that must always hold
 1. A forecast runout is never later than the time when the remaining count, less the expected
@@ -28,8 +31,8 @@
 - The line is taken to run without a stop from `--counted-at`. A stop only makes a forecast early.
 - When reels compete, the one that runs out first is covered, and a tie goes by slots.csv's order.
 - Operators take the splices in turn, in crew.csv's order, and any of them can splice any slot.
-- A splice is as late as its margin allows, on a whole minute where there's room. The margin is given
-  up before a reel is. One window may begin at the second that the last one ends.
+- A splice is as late as its margin allows, and ends on a whole minute where there's room. The
+  margin is given up before a reel is. One window may begin at the second that the last one ends.
 - Nothing in the export is guessed. It's refused if a file has no rows, a slot or a part is listed
   twice, the job names a slot that has no count, or a part that the job uses has no reject rate.
 - A slot that isn't in job.csv, or has 0 picks, runs out "not on this job". So does a reel that would

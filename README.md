@@ -49,20 +49,60 @@ It exits with 0 if every reel is covered, 1 if some aren't, 2 for bad input, and
 couldn't be printed or a mail may not have gone. Standard error says what became of each mail.
 
 ## What's proved, and what's tested
-Proved for every input, of the forecast and the plan:
+These are proved for every input, of a run that doesn't crash. The proofs assume the claims of
+Stet's libraries.
+
+**The export**
+- No row of a file is dropped, unless all of its cells are blank.
+- Each row of slots.csv becomes exactly one reel, forecast from its own count, its slot's picks and
+  its part's reject rate.
+- Once their rows are read, slots.csv, job.csv and rejects.csv are refused if a slot or a part is
+  listed twice, the job names a slot that has no count, or a part that the job uses has no reject
+  rate. Otherwise they're accepted.
+- Each person has the name, address and role of their own row, and no two operators share a name or
+  an address.
+
+**The forecast and the plan**
 - A forecast is the time when the last whole board that the reel can build, less its expected
   rejects, is finished, rounded down to the second. It's never later.
-- No operator has two windows that overlap.
-- Every splice gets its full time within the shift, and ends before its reel's forecast runout. Every
-  other reel that's due is marked uncovered.
-- Every reel appears exactly once.
+- Every reel appears exactly once, and the plan is for the times and spans that the options give.
+- No operator has two windows that overlap, and the operators take the splices in turn.
+- Every splice gets its full time within the shift, and ends before its reel's forecast runout.
+  Every other reel that's due is marked uncovered.
 - A reel is only uncovered if the crew already has as many splices as fit before it runs out or the
   shift ends, all on reels that run out no later.
+- A splice keeps its margin, unless the crew already has as many splices as could end any sooner,
+  all on reels that run out no later.
+- A splice ends no earlier than the last whole minute that keeps its margin, unless it ends just as
+  its operator's next splice begins or the shift ends.
 
-It's also proved that a dry run, or one that refuses its input, mails nothing. The compiler keeps the
-password sealed in one small module, which only hands it to the SMTP client.
+**The mail**
+- The lead's letter has one row for each slot, in the right section, with the plan's own times and
+  operator. The uncovered reels come first, and the subject says "All covered" only if there are
+  none.
+- An operator's letter has all of their splices and nobody else's, in the order that they begin.
+- Each letter gets one try, with its own person as the only recipient. One is only left out if it
+  can't be written as a mail, or an earlier try found the relay unusable.
+- The plan that's printed is the lead's letter.
+- Each person's mail is reported, and is only called mailed if the relay accepted it.
+- A run exits with 0 or 1 only if the plan was printed and, unless it's a dry run, every mail was
+  accepted. It's then 0 just when no reel is uncovered.
+- A dry run, or one that refuses its input, mails nothing. Nothing else uses the network.
+- The password is only sent after a TLS handshake with the relay has succeeded. The compiler keeps
+  it sealed in one small module, which only hands it to the SMTP client.
 
-Only tested: reading the files and the times, matching each slot to its picks and reject rate, that
-no other schedule covers more reels, the margin, that the printed plan and each mail show the right
-rows to the right person, and sending. That includes keeping the password out of the output, and off
-a connection that isn't encrypted and trusted.
+**Where the proofs stop.** They begin at rows and options that have been read, and end at a letter's
+cells and the calls to the SMTP client. So these are only tested:
+- Opening the right files, reading each cell into its field, and that a well-formed file or a valid
+  crew is accepted.
+- Reading the command line, reading a time, and writing one in the local zone.
+- Laying out a letter's cells as text, its opening lines, and the reason beside an uncovered reel.
+- That no other schedule covers more reels, that a tie goes by slots.csv's order, and that the plan
+  keeps every margin if any schedule could.
+- What goes over the connection, which certificates are trusted, telling apart a mail that wasn't
+  sent, one that may have been and an unusable relay, and keeping a relay's echo of the password out
+  of the output.
+- The lines on standard error, and `main` itself, which passes on the exit code, or gives 2 for a
+  refusal.
+
+A few indexes and ranges, such as that of an operator in the crew, are checked at run time.
