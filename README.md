@@ -53,7 +53,7 @@ These are proved for every input, of a run that doesn't crash. The proofs assume
 Stet's libraries.
 
 **The export**
-- No row of a file is dropped, unless all of its cells are blank.
+- As many rows are read from each file as it has, not counting those whose cells are all blank.
 - Each row of slots.csv becomes exactly one reel, forecast from its own count, its slot's picks and
   its part's reject rate.
 - Once their rows are read, slots.csv, job.csv and rejects.csv are refused if a slot or a part is
