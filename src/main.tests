@@ -139,6 +139,13 @@ test "a bad or missing file is named" with scenarios {
   })
 }
 
+test "ditto marks in a column of notes don't take a slot off the job" with scenarios {
+  with_export(() => {
+    write_file("line/job.csv", "slot,picks_per_board,note\nA1,10,\"\nA2,2,\"\nA3,1,\n")
+    expect preview() == refused("job.csv: a quote joins several rows into one cell, on line 2")
+  })
+}
+
 fn send(more: Str = "") -> CommandResult {
   run_command("line {timing} --relay {mail_relay_address("smtp")} {more}")
 }
