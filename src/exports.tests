@@ -66,6 +66,37 @@ test "each row is read from its own cells, wherever the columns are" (
   expect read_rows<SlotRow>("slots.csv", text).map(row => row.cells) == expected
 }
 
+// What someone might type in a text editor, with no thought for CSV's rules.
+table Typed   | cell: Str {
+  word        | "note"
+  ditto       | "\""
+  inches      | "13\""
+  left_open   | "\"big"
+  open_list   | "\"big, red"
+  closed_list | "\"big, red\""
+}
+
+// The first note is in the header.
+test "whatever is typed in an ignored column, each line is read as its row or the file is refused" (
+  notes: [Typed; 4],
+  uses_crlf: Bool,
+) {
+  expected = List.filled_by(3, index => JobRow { slot: "A{index}", picks_per_board: index + 1 })
+  var table: List<List<Text>> = [["slot", "picks_per_board"]]
+  for row in expected { table.push([row.slot, "{row.picks_per_board}"]) }
+
+  column = each(0..3)
+  for index, edit cells in table { cells.insert(column, notes[index].cell) }
+
+  text = table.map(cells => cells.join(",")).join(if uses_crlf { "\r\n" } else { "\n" })
+  rows = read_rows<JobRow>("job.csv", text) catch _ {
+    expect notes.any(note => note is not :word | :closed_list)
+    return
+  }
+
+  expect rows.map(row => row.cells) == expected
+}
+
 test "a column that's there twice is refused, even if it's spelled differently" {
   expect read_rows<SlotRow>(
     "slots.csv",
