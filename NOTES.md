@@ -11,9 +11,9 @@
   the parts on the reel, which gives an earlier runout than a share of the parts placed would.
 - **Is a window longer than its splice?** Here it's exactly as long, and every splice takes the same
   time. The lead has to count the walk between feeders in that time.
-- **Should a cell that spans lines be refused?** It's valid CSV, so it's accepted in a column that's
-  ignored. But two stray quotes typed by hand, such as ditto marks, make one such cell of the rows
-  between them. A slot whose row in job.csv is lost that way is shown as "not on this job".
+- **Do real exports have long lists that wrap inside a cell?** A cell that spans lines is refused if
+  it has as many commas as a row, since it looks just like rows that two stray quotes have joined.
+  So a wrapped list of designators has to be put on one line, even in a column that's ignored.
 
 ## Rules that must always hold
 1. A forecast runout is never later than the time when the remaining count, less the expected

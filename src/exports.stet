@@ -44,12 +44,21 @@ spec fn rows_in(text: Str) -> Int {
   filled_rows(csv.after_records(csv.without_bom(text, true), ',', false, 1))
 }
 
+// Two stray quotes, such as ditto marks, are valid CSV for one cell with all that's between them.
+// If they're on different lines, that cell has at least a whole row's commas.
+fn refuse_joined_rows(file: Str, line: Int, cells: [Text]) {
+  if cells.any(cell => cell.has('\n') and cell.count(",") >= cells.size - 1) {
+    fail bad_line(file, line, "a quote joins several rows into one cell")
+  }
+}
+
 fn read_rows<T: csv.Csv + Owned>(file: Str, text: Str) -> List<Row<T>> {
   claim if succeeds { result.size == rows_in(text) }
 
   var rows = List<Row<T>>()
   {
     var reader = csv.named_reader(text, ',')
+    refuse_joined_rows(file, reader.line, reader.names)
     reader.rename_columns(name => name.trim().lower_ascii())
     while reader.next() {
       invariant reader.separator_byte() == ',' and not reader.is_exact()
@@ -57,11 +66,16 @@ fn read_rows<T: csv.Csv + Owned>(file: Str, text: Str) -> List<Row<T>> {
 
       // A spreadsheet writes a row that was cleared as a line of commas.
       if reader.row.all(cell => cell.is_blank()) { continue }
+      refuse_joined_rows(file, reader.line, reader.row)
       cells = reader.decode<T>(csv.RecordOptions { trim_cells: true })
       rows.push(Row { line: reader.line, cells })
     }
-  } catch e {
-    fail BadExport { message: "{file}: {e}" }
+  } catch failure {
+    fail match failure {
+      BadExport(e) => e
+      csv.ParseError(e) => BadExport { message: "{file}: {e}" }
+      csv.RecordError(e) => BadExport { message: "{file}: {e}" }
+    }
   }
 
   if rows.is_empty() { fail BadExport { message: "{file}: there are no rows" } }

@@ -97,6 +97,20 @@ test "whatever is typed in an ignored column, each line is read as its row or th
   expect rows.map(row => row.cells) == expected
 }
 
+test "a cell may span lines until it has as many commas as a row" {
+  header = "slot,picks_per_board,note"
+  expect read_rows<JobRow>("job.csv", "{header}\nA1,2,\"R1,\nR2\"\nA2,1,\"R3,R4,R5\"").size == 2
+  expect read_rows<JobRow>("job.csv", "{header}\nA1,2,\"R1,\nR2,R3\"") fails BadExport {
+    message: "job.csv: a quote joins several rows into one cell, on line 2",
+  }
+}
+
+test "a quote in the header doesn't hide the first row" {
+  expect read_rows<JobRow>("job.csv", "slot,picks_per_board,\"\nA1,2,\"\nA2,1,") fails BadExport {
+    message: "job.csv: a quote joins several rows into one cell, on line 1",
+  }
+}
+
 test "a column that's there twice is refused, even if it's spelled differently" {
   expect read_rows<SlotRow>(
     "slots.csv",
