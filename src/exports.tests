@@ -135,6 +135,19 @@ test "a slot or a part that's listed twice is refused" {
   expect problem(rejects: "R1,0\nR1,2") == "rejects.csv: R1 is listed again, on line 3"
 }
 
+// A cell that's pasted from a web page or a PDF often ends in a no-break space.
+test "no kind of space around a name makes it another name" {
+  space = each(" ", "\u{a0}", "\u{202f}", "\u{3000}")
+  expect problem(slots: "A1,R1,100\nA1{space},R1,5") == "slots.csv: A1 is listed again, on line 3"
+  expect problem(rejects: "R1,0\n{space}R1,50") == "rejects.csv: R1 is listed again, on line 3"
+  expect problem(slots: "{space},R1,1") == "slots.csv: slot: can't be blank, on line 2"
+  expect reels_from(slots: "A1{space},{space}R1,100") == reels_from()
+  expect reels_from(job: "A1{space},2", rejects: "R1{space},0") == reels_from()
+  expect read_rows<CrewRow>("crew.csv", "name{space},email,role\nAnn{space},a@x.test{space},lead")
+      .map(row => row.cells)
+    == [CrewRow { name: "Ann", email: "a@x.test", role: :lead }]
+}
+
 test "a bad cell is refused with its place" {
   expect problem(slots: "A1,R1,-1") == "slots.csv: remaining: can't be negative, on line 2"
   expect problem(slots: "A1,R1,")
