@@ -12,13 +12,36 @@ pub data BadExport { message: Text }
 type Label = Text
   where it.chars.all(c => not c.is_unsafe_to_print()), "can't have a control character"
 
-type Name = Label where not it.is_empty(), "can't be blank"
+type Name = Label where not it.is_blank(), "can't be blank"
 
 data SlotRow is csv.Csv { slot: Name, part: Label, remaining: Count }
 data JobRow is csv.Csv { slot: Name, picks_per_board: Count }
 data RejectRow is csv.Csv { part: Name, reject_percent: Percent }
 data CrewRow is csv.Csv { name: Name, email: Text, role: Role }
 type Role = lead | operator
+
+// csv only trims ASCII spaces, and a pasted cell often has another kind that looks the same.
+trait Trimmed { trimmed(self) -> Self }
+
+SlotRow is Trimmed {
+  fn trimmed(self) -> SlotRow {
+    SlotRow { ..self, slot: unicode.trim(@slot), part: unicode.trim(@part) }
+  }
+}
+
+JobRow is Trimmed {
+  fn trimmed(self) -> JobRow { JobRow { ..self, slot: unicode.trim(@slot) } }
+}
+
+RejectRow is Trimmed {
+  fn trimmed(self) -> RejectRow { RejectRow { ..self, part: unicode.trim(@part) } }
+}
+
+CrewRow is Trimmed {
+  fn trimmed(self) -> CrewRow {
+    CrewRow { ..self, name: unicode.trim(@name), email: unicode.trim(@email) }
+  }
+}
 
 pub data Crew { lead: smtp.Mailbox, operators: List<smtp.Mailbox> }
 
@@ -52,14 +75,14 @@ fn refuse_joined_rows(file: Str, line: Int, cells: [Text]) {
   }
 }
 
-fn read_rows<T: csv.Csv + Owned>(file: Str, text: Str) -> List<Row<T>> {
+fn read_rows<T: csv.Csv + Owned + Trimmed>(file: Str, text: Str) -> List<Row<T>> {
   claim if succeeds { result.size == rows_in(text) }
 
   var rows = List<Row<T>>()
   {
     var reader = csv.named_reader(text, ',')
     refuse_joined_rows(file, reader.line, reader.names)
-    reader.rename_columns(name => name.trim().lower_ascii())
+    reader.rename_columns(name => unicode.trim(name).lower_ascii())
     while reader.next() {
       invariant reader.separator_byte() == ',' and not reader.is_exact()
       invariant rows.size + filled_rows(reader.remaining()) == rows_in(text)
@@ -67,7 +90,7 @@ fn read_rows<T: csv.Csv + Owned>(file: Str, text: Str) -> List<Row<T>> {
       // A spreadsheet writes a row that was cleared as a line of commas.
       if reader.row.all(cell => cell.is_blank()) { continue }
       refuse_joined_rows(file, reader.line, reader.row)
-      cells = reader.decode<T>(csv.RecordOptions { trim_cells: true })
+      cells = reader.decode<T>(csv.RecordOptions { trim_cells: true }).trimmed()
       rows.push(Row { line: reader.line, cells })
     }
   } catch failure {
