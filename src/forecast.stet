@@ -10,7 +10,8 @@ pub type Fraction = Decimal(6)
 pub type Percent = Fraction where 0 <= it <= 100, "must be from 0 to 100"
 pub type BoardsPerHour = Fraction where it > 0, "must be more than 0"
 
-// These are in a Fraction's units, which are millionths.
+// These are in a Fraction's units, which are millionths. The spec functions write out their own
+// numbers, so that a slip in one of these breaks a claim.
 const hundred_percent = 100_000_000
 const one_board_per_second = 3_600_000_000
 
@@ -19,13 +20,13 @@ pub data Supply { remaining: Count, picks_per_board: Count, rejects: Percent }
 
 // Whether the remaining count, less the expected rejects, is enough for this many boards.
 spec fn Supply.can_build(self, boards: Int) -> Bool {
-  boards * @picks_per_board * hundred_percent
-    <= @remaining * hundred_percent - @remaining * @rejects.units
+  boards * @picks_per_board * 100 * 1_000_000
+    <= @remaining * 100 * 1_000_000 - @remaining * @rejects.units
 }
 
 // Whether the line has begun more than this many boards after running for this many seconds.
 spec fn has_passed(boards: Int, seconds: Int, rate: BoardsPerHour) -> Bool {
-  seconds * rate.units > boards * one_board_per_second
+  seconds * rate.units > boards * 3600 * 1_000_000
 }
 
 // Until the forecast, the line only works on boards that the reel can build. With no forecast, that
