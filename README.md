@@ -53,7 +53,8 @@ These are proved for every input, of a run that doesn't crash. The proofs assume
 Stet's libraries.
 
 **The export**
-- As many rows are read from each file as it has, not counting those whose cells are all blank.
+- As many rows are read from each file as it has, not counting those whose cells are all blank. A
+  quoted cell can make one row of several lines.
 - Each row of slots.csv becomes exactly one reel, forecast from its own count, its slot's picks and
   its part's reject rate.
 - Once their rows are read, slots.csv, job.csv and rejects.csv are refused if a slot or a part is
@@ -95,6 +96,7 @@ Stet's libraries.
 cells and the calls to the SMTP client. So these are only tested:
 - Opening the right files, reading each cell into its field, and that a well-formed file or a valid
   crew is accepted.
+- Refusing a file in which stray quotes have joined several rows into one.
 - Reading the command line, reading a time, and writing one in the local zone.
 - Laying out a letter's cells as text, its opening lines, and the reason beside an uncovered reel.
 - That no other schedule covers more reels, that a tie goes by slots.csv's order, and that the plan

@@ -82,7 +82,7 @@ pub fn Options.timing(self, operators: Size, now: Moment, local: Zone) -> (Time,
       and shift.handover == @handover.seconds()
   }
 
-  // Nobody is mailed a splice that should already have begun.
+  // A plan that's mailed doesn't start before it was made, though a slow relay can still be late.
   claim if succeeds and not @dry_run { result.1.start >= now.seconds() }
   claim if succeeds and @start is none { 120 <= result.1.start - now.seconds() < 180 }
 
