@@ -24,6 +24,7 @@ To see a plan without mailing it:
 It begins:
 
     Splice plan for Thu 7 Jan 2027 06:00:00 UTC to 14:00:00
+    Only the first runout of each slot is planned.
 
     UNCOVERED: 2
     Slot  Part          Runs out  Why

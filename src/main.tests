@@ -29,6 +29,7 @@ fn with_export(scene: fn()) {
 
 const whole_plan = """
   Splice plan for Thu 7 Jan 2027 06:00:00 UTC to 14:00:00
+  Only the first runout of each slot is planned.
 
   UNCOVERED: none
 
@@ -78,6 +79,7 @@ test "a night shift is planned in real time, and shown in local time" with scena
     expect result == CommandResult {
       stdout: """
         Splice plan for Sun 31 Oct 2027 01:55:00 CEST to 06:00:00 CET
+        Only the first runout of each slot is planned.
 
         UNCOVERED: none
 

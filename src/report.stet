@@ -118,7 +118,7 @@ pub fn Report.for_lead(self) -> Letter {
   Letter {
     to: @crew.lead,
     subject: "{verdict}: splice plan from {@start()}",
-    opening: "Splice plan for {@period()}",
+    opening: "Splice plan for {@period()}\nOnly the first runout of each slot is planned.",
     sections: [
       Section { title: "UNCOVERED", columns: reel_columns + ["Why"], rows: uncovered },
       Section { title: "SPLICES", columns: splice_columns + ["Operator"], rows: splices },

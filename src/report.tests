@@ -40,6 +40,7 @@ test "the lead gets the whole plan, with the uncovered reels first" {
   expect letter.subject == "3 reels UNCOVERED: splice plan from Thu 7 Jan 2027 06:00:00 UTC"
   expect letter.body() == """
     Splice plan for Thu 7 Jan 2027 06:00:00 UTC to 14:00:00
+    Only the first runout of each slot is planned.
 
     UNCOVERED: 3
     Slot  Part  Runs out  Why
