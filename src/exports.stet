@@ -5,6 +5,7 @@ import smtp
 import unicode
 import ./forecast { BoardsPerHour, Count, Percent, Supply, Time }
 import ./planner { Reel }
+import ./stock { Spare }
 
 // The message names the file, and the line if there is one.
 pub data BadExport { message: Text }
@@ -17,6 +18,7 @@ type Name = Label where not it.is_blank(), "can't be blank"
 data SlotRow is csv.Csv { slot: Name, part: Label, remaining: Count }
 data JobRow is csv.Csv { slot: Name, picks_per_board: Count }
 data RejectRow is csv.Csv { part: Name, reject_percent: Percent }
+data SpareRow is csv.Csv { reel: Name, part: Name, remaining: Count }
 data CrewRow is csv.Csv { name: Name, email: Text, role: Role }
 type Role = lead | operator
 
@@ -35,6 +37,12 @@ JobRow is Trimmed {
 
 RejectRow is Trimmed {
   fn trimmed(self) -> RejectRow { RejectRow { ..self, part: unicode.trim(@part) } }
+}
+
+SpareRow is Trimmed {
+  fn trimmed(self) -> SpareRow {
+    SpareRow { ..self, reel: unicode.trim(@reel), part: unicode.trim(@part) }
+  }
 }
 
 CrewRow is Trimmed {
@@ -172,7 +180,7 @@ spec fn Export.is_reel_of(
     }
 }
 
-// Returns where each slot or part is in a file, which may only list it once.
+// Returns where each slot, part or reel is in a file, which may only list it once.
 fn index_rows<T>(file: Str, rows: [Row<T>], key_of: fn(T) -> Text) -> Map<Text, Size> {
   claim succeeds == has_no_repeats(rows, key_of)
   claim if succeeds {
@@ -242,6 +250,17 @@ pub fn Export.reels(self, counted_at: Time, rate: BoardsPerHour) -> List<Reel> {
   }
 
   reels
+}
+
+// Returns a spare for each row, in the same order.
+pub fn read_spares(file: Str, spares_csv: Str) -> List<Spare> {
+  rows = read_rows<SpareRow>(file, spares_csv)
+  _ = index_rows(file, rows, row => row.reel)
+  rows.map(row => Spare {
+    name: row.cells.reel,
+    part: row.cells.part,
+    remaining: row.cells.remaining,
+  })
 }
 
 pub fn read_crew(crew_csv: Str) -> Crew {

@@ -176,6 +176,32 @@ test "a missing column is named" {
   }
 }
 
+fn spares_problem(rows: Str) -> Text {
+  _ = read_spares("stock.csv", "reel,part,remaining\n{rows}") catch e { return e.message }
+  "no problem"
+}
+
+test "the spares are read in order, as the other files are" {
+  text = "\u{feff}Remaining,Shelf, PART ,Reel\r\n500,3,RES\u{a0}, R7\r\n,,,\r\n0,1,CAP,C1\u{a0}\r\n"
+  expect read_spares("stock.csv", text) == [
+    Spare { name: "R7", part: "RES", remaining: 500 },
+    Spare { name: "C1", part: "CAP", remaining: 0 },
+  ]
+}
+
+test "a spare that's listed twice is refused, even for another part" {
+  expect spares_problem("R1,RES,100\nR1{each("", "\u{a0}")},CAP,500")
+    == "stock.csv: R1 is listed again, on line 3"
+}
+
+test "a spare needs a name, a part and a count" {
+  blank = each("", "\u{a0}")
+  expect spares_problem("{blank},RES,1") == "stock.csv: reel: can't be blank, on line 2"
+  expect spares_problem("R1,{blank},1") == "stock.csv: part: can't be blank, on line 2"
+  expect spares_problem("R1,RES,-1") == "stock.csv: remaining: can't be negative, on line 2"
+  expect spares_problem("") == "stock.csv: there are no rows"
+}
+
 fn crew_problem(rows: Str) -> Text {
   _ = read_crew("name,email,role\n{rows}") catch e { return e.message }
   "no problem"
