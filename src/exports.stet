@@ -234,7 +234,7 @@ pub fn Export.reels(self, counted_at: Time, rate: BoardsPerHour) -> List<Reel> {
       0
     }
 
-    var runout: Time? = none
+    var supply: Supply? = none
     if picks_per_board > 0 {
       if part.is_empty() {
         fail bad_line("slots.csv", row.line, "the job uses slot {slot}, but it has no part")
@@ -243,10 +243,11 @@ pub fn Export.reels(self, counted_at: Time, rate: BoardsPerHour) -> List<Reel> {
       at = rejects.get(part)
         else fail bad_line("slots.csv", row.line, "part {part} isn't in rejects.csv")
       percent = @rejects[at].cells.reject_percent
-      runout = Supply { remaining, picks_per_board, rejects: percent }.runout(counted_at, rate)
+      supply = Supply { remaining, picks_per_board, rejects: percent }
     }
 
-    reels.push(Reel { slot, part, runout })
+    runout = if supply is some(used) { used.runout(counted_at, rate) } else { none }
+    reels.push(Reel { slot, part, runout, supply })
   }
 
   reels

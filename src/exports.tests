@@ -13,12 +13,16 @@ fn problem(slots: Str = "A1,R1,100", job: Str = "A1,2", rejects: Str = "R1,0") -
   "no problem"
 }
 
+fn supply_of(remaining: Count, picks_per_board: Count, rejects: Percent) -> Supply {
+  Supply { remaining, picks_per_board, rejects }
+}
+
 test "each slot is forecast from its own picks and its part's reject rate" {
   expect reels_from("A1,R1,100\nA2,C1,100\nA3,R1,100", "A3,5\nA2,1\nA1,2", "C1,0.5\nU9,3\nR1,10")
     == [
-      Reel { slot: "A1", part: "R1", runout: 1000 + 45 * 60 },
-      Reel { slot: "A2", part: "C1", runout: 1000 + 99 * 60 },
-      Reel { slot: "A3", part: "R1", runout: 1000 + 18 * 60 },
+      Reel { slot: "A1", part: "R1", runout: 1000 + 45 * 60, supply: supply_of(100, 2, 10) },
+      Reel { slot: "A2", part: "C1", runout: 1000 + 99 * 60, supply: supply_of(100, 1, 0.5) },
+      Reel { slot: "A3", part: "R1", runout: 1000 + 18 * 60, supply: supply_of(100, 5, 10) },
     ]
 }
 

@@ -5,6 +5,7 @@ pub const last_time = 253_402_300_799
 
 pub type Time = Int where 0 <= it <= last_time  // Seconds since 1970, in UTC.
 pub type Count = Int where it >= 0, "can't be negative"
+pub type Total = i128 where it >= 0  // Several Counts together, which may not fit in one.
 
 pub type Fraction = Decimal(6)
 pub type Percent = Fraction where 0 <= it <= 100, "must be from 0 to 100"
@@ -15,8 +16,9 @@ pub type BoardsPerHour = Fraction where it > 0, "must be more than 0"
 const hundred_percent = 100_000_000
 const one_board_per_second = 3_600_000_000
 
-// What the lead's export says about one slot. With no picks, the job doesn't use the slot.
-pub data Supply { remaining: Count, picks_per_board: Count, rejects: Percent }
+// What the lead's export says about one slot, with the parts of any spares that have been joined
+// on. With no picks, the job doesn't use the slot.
+pub data Supply { remaining: Total, picks_per_board: Count, rejects: Percent }
 
 // Whether the remaining count, less the expected rejects, is enough for this many boards.
 spec fn Supply.can_build(self, boards: Int) -> Bool {
@@ -56,12 +58,12 @@ pub spec fn Supply.is_never_early(
   }
 }
 
-fn Supply.whole_boards(self) -> Count {
+fn Supply.whole_boards(self) -> Total {
   require @picks_per_board > 0
   claim @can_build(result) and not @can_build(result + 1)
 
-  good_parts = i128(@remaining) * (hundred_percent - @rejects.units) / hundred_percent
-  Int(good_parts / @picks_per_board)
+  good_parts = @remaining * (hundred_percent - @rejects.units) / hundred_percent
+  good_parts / @picks_per_board
 }
 
 // Returns when the reel's last whole board is finished, if the line runs without a stop from the
@@ -71,6 +73,6 @@ pub fn Supply.runout(self, counted_at: Time, rate: BoardsPerHour) -> Time? {
   claim @is_never_early(result, counted_at, rate)
 
   if @picks_per_board == 0 { return none }
-  seconds = i128(@whole_boards()) * one_board_per_second / rate.units
+  seconds = @whole_boards() * one_board_per_second / rate.units
   Time.of(counted_at + seconds)
 }

@@ -1,5 +1,6 @@
 // Decides which reels get a splice, who does each one, and when.
-import ./forecast { Time, last_time }
+import ./forecast { BoardsPerHour, Supply, Time, last_time }
+import ./stock { Spare }
 
 pub type Seconds = Int where 0 <= it <= last_time
 
@@ -12,7 +13,28 @@ pub data Shift {
   handover: Seconds,  // The next shift can't be counted on for this long after `end`.
 } where start < end, splice_time > 0
 
-pub data Reel { slot: Text, part: Text, runout: Time? }
+// What a slot feeds from until one runout. Only a plan with spares has several for a slot.
+pub data Reel {
+  slot: Text,
+  part: Text,
+  runout: Time?,
+  supply: Supply? = none,    // What the runout is forecast from, if the job uses the slot.
+  feeds_from: Time? = none,  // The slot's previous runout.
+  spare: Spare? = none,      // The reel that's to follow this one.
+}
+
+// Returns what the slot feeds from next. A splice joins the tapes, so leftover parts carry on.
+pub fn Reel.followed_by(self, spare: Spare, counted_at: Time, rate: BoardsPerHour) -> Reel {
+  so_far = @supply else panic("a reel that runs out is on the job")
+  supply = Supply { ..so_far, remaining: so_far.remaining + spare.remaining }
+  Reel {
+    slot: @slot,
+    part: @part,
+    runout: supply.runout(counted_at, rate),
+    supply,
+    feeds_from: @runout,
+  }
+}
 
 // The window runs from `start` up to `end`, so the operator's next one may begin at `end`.
 pub data Splice { operator: Size, start: Time, end: Time }
