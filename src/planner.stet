@@ -146,10 +146,17 @@ spec fn is_well_placed(entries: [Entry], at: Int, shift: Shift) -> Bool {
 }
 
 // Returns the latest time that the reel's splice may end, or none if this shift can leave it.
-fn Shift.deadline(self, reel: Reel) -> Int? {
+pub fn Shift.deadline(self, reel: Reel) -> Int? {
   runout = try reel.runout
   if runout > @end + @handover { return none }
   min(runout - 1, @end)
+}
+
+// Returns the last whole minute that keeps the reel's margin. A whole minute is easier for an
+// operator to read and remember.
+pub fn Shift.wanted_end(self, reel: Reel) -> Int {
+  runout = reel.runout else panic("a reel that's spliced has a runout")
+  (runout - max(@margin, 1)).floor_div(60) * 60
 }
 
 // Deals the reels to the operators in turn, a round at a time with no gaps, and skips any that
@@ -232,10 +239,7 @@ fn postpone(edit entries: [Entry], shift: Shift) {
     }
 
     :splice(splice) = entries[at].outcome else continue
-    runout = entries[at].reel.runout else panic("a reel that's spliced has a runout")
-
-    // A whole minute is easier for an operator to read and remember.
-    wanted_end = (runout - max(shift.margin, 1)).floor_div(60) * 60
+    wanted_end = shift.wanted_end(entries[at].reel)
     end = max(splice.end, min(wanted_end, next_start[splice.operator]))
     start = end - shift.splice_time
     next_start[splice.operator] = start

@@ -1,0 +1,95 @@
+import ./forecast { Time }
+import ./planner { Plan }
+import ./stock { Spare }
+
+fn shift_of(operators: Size) -> Shift {
+  Shift { start: 0, end: 6000, operators, splice_time: 180, margin: 300, handover: 1800 }
+}
+
+// Each pair is a slot's previous runout and its next.
+fn reels_of(runouts: [(Time?, Time)]) -> List<Reel> {
+  spare = Spare { name: "r", part: "p", remaining: 1 }
+  runouts.map(((feeds_from, runout)) => Reel { slot: "s", part: "p", runout, feeds_from, spare })
+}
+
+fn dealt(reels: [Reel], shift: Shift) -> List<Entry> {
+  var roster = Roster(shift)
+  answers = reels.map(reel => roster.add(reel))
+  entries = roster.finish()
+  expect answers == entries.map(entry => entry.outcome is :splice(_))
+  entries
+}
+
+fn summary(runouts: [(Time?, Time)], shift: Shift) -> List<Text> {
+  dealt(reels_of(runouts), shift).map(entry => match entry.outcome {
+    :splice(splice) => "by {splice.operator} {splice.start}-{splice.end}"
+    :uncovered => "uncovered"
+    :not_due => "not due"
+  })
+}
+
+test "a splice may begin at its slot's previous runout, and no sooner" {
+  expect summary([(5820, 7000)], shift_of(2)) == ["by 0 5820-6000"]
+  expect summary([(5821, 7000)], shift_of(2)) == ["uncovered"]
+}
+
+test "a splice that has to wait leaves the whole minute, and keeps its margin" {
+  expect summary([(2530, 3020)], shift_of(1)) == ["by 0 2530-2710"]
+}
+
+test "a less urgent splice goes first, if the other has to wait" {
+  expect summary([(5820, 7000), (none, 7100)], shift_of(1)) == ["by 0 5820-6000", "by 0 5640-5820"]
+  expect summary([(2500, 3000), (none, 3000)], shift_of(1)) == ["by 0 2520-2700", "by 0 2340-2520"]
+}
+
+test "a splice leaves its turn for an operator who has room" {
+  expect summary([(5820, 7000), (none, 7000), (5820, 7000), (5820, 7000)], shift_of(2))
+    == ["by 0 5820-6000", "by 1 5640-5820", "by 1 5820-6000", "uncovered"]
+}
+
+test "a margin is only given up if no operator can keep it" {
+  expect summary([(2500, 3000), (none, 3000), (2500, 3000)], shift_of(2))
+    == ["by 0 2520-2700", "by 1 2340-2520", "by 1 2520-2700"]
+  expect summary([(2500, 3000), (2500, 3000)], shift_of(1)) == ["by 0 2500-2680", "by 0 2680-2860"]
+}
+
+test "a reel that has no spare takes nobody's time" {
+  reels = reels_of([(none, 200), (none, 200)])
+  expect dealt([Reel { ..reels[0], spare: none }, reels[1]], shift_of(1))
+      .map(entry => entry.outcome)
+    == [:uncovered, :splice(Splice { operator: 0, start: 0, end: 180 })]
+}
+
+test "with no operators, every reel that's due is uncovered" {
+  expect summary([(none, 7800), (none, 7801)], shift_of(0)) == ["uncovered", "not due"]
+}
+
+type Tick = Int where 0 <= it <= 14
+type Few = Int where 0 <= it <= 3
+
+// Ticks are 50 seconds long, so that most of them aren't on a whole minute. The tightest case is a
+// previous runout at the very start of the usual window.
+test "splices are dealt and placed as without spares, unless one would begin too early" (
+  ticks: List<(Tick, Few)>,
+  operators: Few,
+  splice_ticks: Few,
+  margin_ticks: Few,
+) {
+  shift = Shift {
+    start: 50,
+    end: 500,
+    operators,
+    splice_time: max(splice_ticks * 50, 25),
+    margin: margin_ticks * 50,
+    handover: 150,
+  }
+
+  var usual = Plan(reels_of(ticks.map(((tick, _)) => (none, tick * 50))), shift).entries
+  for at, edit entry in usual {
+    if entry.outcome is :splice(splice) {
+      entry.reel.feeds_from = max(splice.start - ticks[at].1 * 50, 0)
+    }
+  }
+
+  expect dealt(usual.map(entry => entry.reel), shift) == usual
+}
