@@ -1,5 +1,6 @@
 // Decides which reels get a splice, who does each one, and when.
 import ./forecast { BoardsPerHour, Supply, Time, last_time }
+import ./runouts
 import ./stock { Spare }
 
 pub type Seconds = Int where 0 <= it <= last_time
@@ -42,13 +43,19 @@ pub data Splice { operator: Size, start: Time, end: Time }
 pub type Outcome = splice(Splice) | uncovered | not_due
 pub data Entry { reel: Reel, outcome: Outcome }
 
-pub type Plan { pub readonly shift: Shift, pub readonly entries: List<Entry> }
-  claim every entry in @entries { is_in_time(entry, @shift) }
-  claim has_no_overlap(@entries)
-  claim is_in_runout_order(@entries)
-  claim every at in 0..@entries.size { is_excused(@entries, at, @shift) }
-  claim every at in 0..@entries.size { is_dealt_in_turn(@entries, at, @shift) }
-  claim every at in 0..@entries.size { is_well_placed(@entries, at, @shift) }
+pub type Plan {
+  pub readonly shift: Shift,
+  pub readonly entries: List<Entry>,
+  pub readonly uses_spares: Bool,
+}
+  claim if not @uses_spares {
+    (every entry in @entries { is_in_time(entry, @shift) })
+      and has_no_overlap(@entries)
+      and is_in_runout_order(@entries)
+      and (every at in 0..@entries.size { is_excused(@entries, at, @shift) })
+      and (every at in 0..@entries.size { is_dealt_in_turn(@entries, at, @shift) })
+      and (every at in 0..@entries.size { is_well_placed(@entries, at, @shift) })
+  }
 
 // Whether a splice that ends at this time beats the runout, and is within the shift.
 spec fn is_early_enough(end: Int, reel: Reel, shift: Shift) -> Bool {
@@ -250,12 +257,23 @@ fn postpone(edit entries: [Entry], shift: Shift) {
 pub fn Plan.new(reels: [Reel], shift: Shift) -> Plan {
   // Every slot appears exactly once.
   claim is_permutation(result.entries.map(entry => entry.reel), reels)
-  claim result.shift == shift
+  claim result.shift == shift and not result.uses_spares
 
   by_runout = reels.sorted_by(reel => reel.runout else last_time + 1)
   var entries = assign(by_runout, shift)
   postpone(edit entries, shift)
-  Plan { shift, entries }
+  Plan { shift, entries, uses_spares: false }
+}
+
+// Plans every runout that's due, and not just each slot's first.
+pub fn Plan.with_spares(
+  reels: [Reel],
+  spares: [Spare],
+  counted_at: Time,
+  rate: BoardsPerHour,
+  shift: Shift,
+) -> Plan {
+  Plan { shift, entries: runouts.settle(reels, spares, counted_at, rate, shift), uses_spares: true }
 }
 
 pub fn Plan.reels_with(self, outcome: Outcome) -> List<Reel> {
