@@ -34,11 +34,12 @@ fn make_report(given: Options, crew: Crew) -> Report {
       identical(asked, given)
         and identical(result.zone, local)
         and result.plan.shift == shift
+        and result.plan.uses_spares == (given.spares is not none)
         and any exports.read_export(_, _, _) returned export {
-          is_permutation(
-            result.plan.entries.map(entry => entry.reel),
-            export.reels(counted_at, given.boards_per_hour),
-          )
+          reels = export.reels(counted_at, given.boards_per_hour)
+          if given.spares is none {
+            is_permutation(result.plan.entries.map(entry => entry.reel), reels)
+          }
         }
     }
   }
@@ -52,7 +53,15 @@ fn make_report(given: Options, crew: Crew) -> Report {
     io.read_text("{folder}/rejects.csv"),
   )
 
-  Report { plan: Plan(export.reels(counted_at, given.boards_per_hour), shift), crew, zone: local }
+  reels = export.reels(counted_at, given.boards_per_hour)
+  plan = if given.spares is some(file) {
+    spares = exports.read_spares(file.text(), io.read_text(file.path()))
+    Plan.with_spares(reels, spares, counted_at, given.boards_per_hour, shift)
+  } else {
+    Plan(reels, shift)
+  }
+
+  Report { plan, crew, zone: local }
 }
 
 // Returns false if the plan couldn't be printed, which is no reason to hold back the mail.

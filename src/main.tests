@@ -275,3 +275,37 @@ test "whatever fails, nobody gets two copies, and no lost mail is called a succe
     }
   })
 }
+
+const spares_option = "--spares stock/spares.csv"
+
+test "an operator's mail says which reel to fetch" with scenarios {
+  with_export(() => {
+    write_file("stock/spares.csv", "reel,part,remaining\nK1,C1,100\nK2,R1,9000\n")
+    since = checkpoint()
+    expect send(spares_option).exit_code == 1
+    [to_lead] = since.outgoing_calls("MAIL lee@x.test") else panic("the lead gets one mail")
+    expect to_lead.header("subject")
+      == "1 reel UNCOVERED: splice plan from Thu 7 Jan 2027 06:00:00 UTC"
+    [to_ann] = since.outgoing_calls("MAIL ann@x.test") else panic("Ann gets one mail")
+    expect to_ann.body.lines()
+      == """
+        Ann's splices for Thu 7 Jan 2027 06:00:00 UTC to 14:00:00
+        This replaces any earlier list for that time.
+
+        SPLICES: 1
+        From      To        Slot  Part  Runs out  New reel
+        06:32:00  06:35:00  A2    C1    06:40:00  K1
+
+        """.lines()
+  })
+}
+
+test "nothing is mailed if the spares are missing or bad" with scenarios {
+  with_export(() => {
+    since = checkpoint()
+    expect send(spares_option) == refused("\"stock/spares.csv\": no such file or folder")
+    write_file("stock/spares.csv", "reel,part,remaining\nR1,RES,100\nR1,CAP,500\n")
+    expect send(spares_option) == refused("stock/spares.csv: R1 is listed again, on line 3")
+    expect since.outgoing_calls("MAIL").is_empty()
+  })
+}

@@ -18,20 +18,21 @@ const notice = 2m
 // Times are written as 2027-01-07T06:00, and are local unless they end in an offset.
 // Spans are written as 90s or 5m.
 pub data Options {
-  folder: cli.File,                // holds slots.csv, job.csv, rejects.csv and crew.csv
+  folder: cli.File,  // holds slots.csv, job.csv, rejects.csv and crew.csv
   boards_per_hour: BoardsPerHour,  // the line's board rate
-  counted_at: Text,                // when the remaining counts were true
-  shift_end: Text,                 // when the operators leave
-  start: Text?,                    // when the first splice may begin (default: in 2 to 3 minutes)
-  splice_time: SpliceTime = 3m,    // how long one splice takes, with the walk to it
-  margin: Span = 5m,               // end each splice this long before its runout, if there's room
-  handover: Span = 30m,            // also splice the reels that run out this soon after the shift
-  dry_run: Bool,                   // print the plan, and mail nothing
-  relay: settings.Peer?,           // the SMTP relay (required, except in a dry run)
-  tls: Encryption = :starttls,     // how to encrypt mail to the relay
-  relay_ca: cli.File?,             // trust these PEM certificates in place of the system's
-  relay_user: Text?,               // sign in with this name, and the password in $RELAY_PASSWORD
-  sender: Text?,                   // who the mail is from (default: the lead)
+  counted_at: Text,  // when the remaining counts were true
+  shift_end: Text,  // when the operators leave
+  start: Text?,  // when the first splice may begin (default: in 2 to 3 minutes)
+  splice_time: SpliceTime = 3m,  // how long one splice takes, with the walk to it
+  margin: Span = 5m,  // end each splice this long before its runout, if there's room
+  handover: Span = 30m,  // also splice the reels that run out this soon after the shift
+  spares: cli.File?,  // a CSV file of spare reels, to plan each slot's later runouts too
+  dry_run: Bool,  // print the plan, and mail nothing
+  relay: settings.Peer?,  // the SMTP relay (required, except in a dry run)
+  tls: Encryption = :starttls,  // how to encrypt mail to the relay
+  relay_ca: cli.File?,  // trust these PEM certificates in place of the system's
+  relay_user: Text?,  // sign in with this name, and the password in $RELAY_PASSWORD
+  sender: Text?,  // who the mail is from (default: the lead)
 }
 
 pub Options is cli.Cli {

@@ -27,8 +27,19 @@ spec fn Report.shows_reel(self, row: [Text], column: Int, reel: Reel) -> Bool {
     }
 }
 
+// Whether the row names the reel's spare in this column, if the plan uses spares.
+spec fn Report.shows_spare(self, row: [Text], column: Int, reel: Reel) -> Bool {
+  if @plan.uses_spares {
+    match reel.spare {
+      some(spare) => row.get(column) == spare.name
+      none => row.get(column) == "none"
+    }
+  }
+}
+
 spec fn Report.shows_splice(self, row: [Text], reel: Reel, splice: Splice) -> Bool {
   @shows_reel(row, 2, reel)
+    and @shows_spare(row, 5, reel)
     and @shows_time(row[0], splice.start)
     and @shows_time(row[1], splice.end)
 }
@@ -66,14 +77,25 @@ pub spec fn Report.is_whole_plan(self, letter: Letter) -> Bool {
   [uncovered, spliced, not_due] = letter.sections else return false
   letter.to == @crew.lead
     and uncovered.title == "UNCOVERED"
-    and uncovered.columns == ["Slot", "Part", "Runs out", "Why"]
+    and (if @plan.uses_spares {
+      uncovered.columns == ["Slot", "Part", "Runs out", "New reel", "Why"]
+    } else {
+      uncovered.columns == ["Slot", "Part", "Runs out", "Why"]
+    })
     and @lists_reels(uncovered, @plan.entries.filter(entry => entry.outcome is :uncovered))
+    and (every at, entry in @plan.entries.filter(entry => entry.outcome is :uncovered) {
+      @shows_spare(uncovered.rows[at], 3, entry.reel)
+    })
     and spliced.title == "SPLICES"
-    and spliced.columns == ["From", "To", "Slot", "Part", "Runs out", "Operator"]
+    and (if @plan.uses_spares {
+      spliced.columns == ["From", "To", "Slot", "Part", "Runs out", "New reel", "Operator"]
+    } else {
+      spliced.columns == ["From", "To", "Slot", "Part", "Runs out", "Operator"]
+    })
     and @lists_splices(spliced, @schedule())
     and (every at, pair in @schedule() {
       @crew.operators.get(pair.1.operator) is some(operator)
-        and spliced.rows[at].get(5) == operator.name
+        and spliced.rows[at].get(spliced.columns.size - 1) == operator.name
     })
     and not_due.title == "NO SPLICE THIS SHIFT"
     and not_due.columns == ["Slot", "Part", "Runs out"]
@@ -85,7 +107,11 @@ pub spec fn Report.is_list_for(self, operator: Int, letter: Letter) -> Bool {
   opaque
   [section] = letter.sections else return false
   @crew.operators.get(operator) == letter.to
-    and section.columns == ["From", "To", "Slot", "Part", "Runs out"]
+    and (if @plan.uses_spares {
+      section.columns == ["From", "To", "Slot", "Part", "Runs out", "New reel"]
+    } else {
+      section.columns == ["From", "To", "Slot", "Part", "Runs out"]
+    })
     and @lists_splices(section, @schedule().filter(pair => pair.1.operator == operator))
 }
 
@@ -94,7 +120,7 @@ pub fn Report.for_lead(self) -> Letter {
   claim result.subject.starts_with("All covered")
     == @plan.entries.all(entry => entry.outcome is not :uncovered)
 
-  // No slot is lost or shown twice.
+  // No runout is lost or shown twice.
   claim every slot: Text {
     mentions(result.sections[0], 0, slot)
         + mentions(result.sections[1], 2, slot)
@@ -104,7 +130,7 @@ pub fn Report.for_lead(self) -> Letter {
     shows_each_entry_once(self, result, slot)
   }
 
-  uncovered = @plan.reels_with(:uncovered).map(reel => @reel_cells(reel) + [@why_uncovered(reel)])
+  uncovered = @plan.reels_with(:uncovered).map(reel => @due_cells(reel) + [@why_uncovered(reel)])
   splices = @splices()
     .map(((reel, splice)) => @splice_cells(reel, splice) + [@crew.operators[splice.operator].name])
   not_due = @plan.reels_with(:not_due).map(reel => @reel_cells(reel))
@@ -115,13 +141,18 @@ pub fn Report.for_lead(self) -> Letter {
     "{uncovered.size.with_noun("reel")} UNCOVERED"
   }
 
+  var opening = "Splice plan for {@period()}"
+  if not @plan.uses_spares {
+    opening += "\nOnly the first runout of each slot is planned."
+  }
+
   Letter {
     to: @crew.lead,
     subject: "{verdict}: splice plan from {@start()}",
-    opening: "Splice plan for {@period()}\nOnly the first runout of each slot is planned.",
+    opening,
     sections: [
-      Section { title: "UNCOVERED", columns: reel_columns + ["Why"], rows: uncovered },
-      Section { title: "SPLICES", columns: splice_columns + ["Operator"], rows: splices },
+      Section { title: "UNCOVERED", columns: @due_columns() + ["Why"], rows: uncovered },
+      Section { title: "SPLICES", columns: @splice_columns() + ["Operator"], rows: splices },
       Section { title: "NO SPLICE THIS SHIFT", columns: reel_columns, rows: not_due },
     ],
   }
@@ -140,7 +171,7 @@ pub fn Report.for_operator(self, operator: Size) -> Letter {
     to,
     subject: "{splices.size.with_noun("splice")} for you from {@start()}",
     opening: "{to.name}'s splices for {@period()}\nThis replaces any earlier list for that time.",
-    sections: [Section { title: "SPLICES", columns: splice_columns, rows: splices }],
+    sections: [Section { title: "SPLICES", columns: @splice_columns(), rows: splices }],
   }
 }
 
@@ -166,6 +197,7 @@ fn Report.splices(self) -> List<(Reel, Splice)> {
 }
 
 fn Report.why_uncovered(self, reel: Reel) -> Text {
+  if @plan.uses_spares and reel.spare is none { return "no spare reel" }
   runout = reel.runout else panic("an uncovered reel has a runout")
   if runout <= @plan.shift.start { return "already out" }
   if runout <= @plan.shift.start + @plan.shift.splice_time { return "too soon to splice" }
@@ -173,7 +205,13 @@ fn Report.why_uncovered(self, reel: Reel) -> Text {
 }
 
 const reel_columns: List<Text> = ["Slot", "Part", "Runs out"]
-const splice_columns: List<Text> = ["From", "To"] + reel_columns
+const window_columns: List<Text> = ["From", "To"]
+
+fn Report.due_columns(self) -> List<Text> {
+  if @plan.uses_spares { reel_columns + ["New reel"] } else { reel_columns }
+}
+
+fn Report.splice_columns(self) -> List<Text> { window_columns + @due_columns() }
 
 fn Report.reel_cells(self, reel: Reel) -> List<Text> {
   [
@@ -183,9 +221,15 @@ fn Report.reel_cells(self, reel: Reel) -> List<Text> {
   ]
 }
 
+fn Report.due_cells(self, reel: Reel) -> List<Text> {
+  var cells = @reel_cells(reel)
+  if @plan.uses_spares { cells.push(reel.spare?.name else "none") }
+  cells
+}
+
 fn Report.splice_cells(self, reel: Reel, splice: Splice) -> List<Text> {
   window: List<Text> = [@time(splice.start), @time(splice.end)]
-  window + @reel_cells(reel)
+  window + @due_cells(reel)
 }
 
 fn Report.time(self, time: Time) -> Text { local_time.relative_to(@plan.shift.start, time, @zone) }

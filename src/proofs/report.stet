@@ -1,4 +1,4 @@
-// Lemmas for report.stet's claim that no slot is lost or shown twice.
+// Lemmas for report.stet's claim that no runout is lost or shown twice.
 part of report
 
 proof fn shows_each_entry_once(report: Report, letter: Letter, slot: Text) {
