@@ -309,3 +309,208 @@ test "nothing is mailed if the spares are missing or bad" with scenarios {
     expect since.outgoing_calls("MAIL").is_empty()
   })
 }
+
+// A line whose plan starts at 06:00. Each file is given by its rows.
+data Line {
+  slots: Text,
+  job: Text,
+  spares: Text,
+  rejects: Text = "RES,0\nCAP,0\nLED,0",
+  operators: List<Text> = ["Ann", "Bo"],
+  options: Text = "--boards-per-hour 60 --counted-at 2027-01-07T06:00:00 --spares line/spares.csv",
+}
+
+fn Line.expect_plan(self, exit_code: u8, stdout: Str) {
+  operators = @operators.map(name => "{name},{name}@x.test,operator\n").join("")
+  with_export(() => {
+    write_file("line/slots.csv", "slot,part,remaining\n{@slots}\n")
+    write_file("line/job.csv", "slot,picks_per_board\n{@job}\n")
+    write_file("line/rejects.csv", "part,reject_percent\n{@rejects}\n")
+    write_file("line/spares.csv", "reel,part,remaining\n{@spares}\n")
+    write_file("line/crew.csv", "name,email,role\nLee,lee@x.test,lead\n{operators}")
+    shift = "--start 2027-01-07T06:00:00 --shift-end 2027-01-07T14:00:00"
+    expect run_command("line {@options} {shift} --dry-run") == CommandResult { exit_code, stdout }
+  })
+}
+
+fn busy_line(more: Str = "") -> Line {
+  Line {
+    slots: "F01,RES-10K,4200\nF02,CAP-100N,3000\nF03,MCU,1400\nF04,LED,50",
+    job: "F01,30\nF02,6\nF03,1",
+    spares: "R7,RES-10K,10000\nC1,CAP-100N,10000\nR2,RES-10K,10000\nR9,RES-10K,10000\nR4,RES-10K,10000",
+    rejects: "RES-10K,0.8\nCAP-100N,1.2\nMCU,0.05",
+    options: "--boards-per-hour 120 --counted-at 2027-01-07T05:50:00 {more}",
+  }
+}
+
+test "a busy slot gets a splice for each reel" with scenarios {
+  line = busy_line("--spares line/spares.csv")
+  line.expect_plan(0, """
+    Splice plan for Thu 7 Jan 2027 06:00:00 UTC to 14:00:00
+
+    UNCOVERED: none
+
+    SPLICES: 4
+    From      To        Slot  Part      Runs out  New reel  Operator
+    06:51:00  06:54:00  F01   RES-10K   06:59:00  R7        Ann
+    09:36:00  09:39:00  F01   RES-10K   09:44:30  R2        Bo
+    09:49:00  09:52:00  F02   CAP-100N  09:57:00  C1        Ann
+    12:22:00  12:25:00  F01   RES-10K   12:30:00  R9        Bo
+
+    NO SPLICE THIS SHIFT: 4
+    Slot  Part      Runs out
+    F01   RES-10K   15:15:00
+    F03   MCU       17:29:30
+    F02   CAP-100N  23:40:00
+    F04   LED       not on this job
+
+    """)
+}
+
+test "a spare goes to the slot that runs out first, or is listed first" with scenarios {
+  line = Line {
+    slots: "B,RES,240\nA,RES,120\nC,CAP,600",
+    job: "A,1\nB,1\nC,1",
+    spares: "R1,RES,120\nR2,RES,1000",
+  }
+
+  line.expect_plan(1, """
+    Splice plan for Thu 7 Jan 2027 06:00:00 UTC to 14:00:00
+
+    UNCOVERED: 1
+    Slot  Part  Runs out  New reel  Why
+    A     RES   10:00:00  none      no spare reel
+
+    SPLICES: 2
+    From      To        Slot  Part  Runs out  New reel  Operator
+    07:52:00  07:55:00  A     RES   08:00:00  R1        Ann
+    09:52:00  09:55:00  B     RES   10:00:00  R2        Bo
+
+    NO SPLICE THIS SHIFT: 2
+    Slot  Part  Runs out
+    C     CAP   16:00:00
+    B     RES   8 Jan 02:40:00
+
+    """)
+}
+
+test "a spare that's too small for one slot is kept for another" with scenarios {
+  line = Line {
+    slots: "A,RES,600\nB,RES,450",
+    job: "A,10\nB,1",
+    spares: "R0,RES,0\nX1,OTHER,900\nR1,RES,80\nR2,RES,5000",
+    operators: ["Ann"],
+  }
+
+  line.expect_plan(0, """
+    Splice plan for Thu 7 Jan 2027 06:00:00 UTC to 14:00:00
+
+    UNCOVERED: none
+
+    SPLICES: 2
+    From      To        Slot  Part  Runs out  New reel  Operator
+    06:52:00  06:55:00  A     RES   07:00:00  R2        Ann
+    13:22:00  13:25:00  B     RES   13:30:00  R1        Ann
+
+    NO SPLICE THIS SHIFT: 2
+    Slot  Part  Runs out
+    B     RES   14:50:00
+    A     RES   15:20:00
+
+    """)
+}
+
+test "a missing spare is the first reason, and a runout with no time still takes one"
+    with scenarios {
+  line = Line {
+    slots: "A,RES,2\nB,CAP,0\nC,RES,60",
+    job: "A,1\nB,1\nC,1",
+    spares: "R1,RES,100\nR2,RES,500",
+    operators: ["Ann"],
+  }
+
+  line.expect_plan(1, """
+    Splice plan for Thu 7 Jan 2027 06:00:00 UTC to 14:00:00
+
+    UNCOVERED: 2
+    Slot  Part  Runs out  New reel  Why
+    B     CAP   06:00:00  none      no spare reel
+    A     RES   06:02:00  R1        too soon to splice
+
+    SPLICES: 1
+    From      To        Slot  Part  Runs out  New reel  Operator
+    06:52:00  06:55:00  C     RES   07:00:00  R2        Ann
+
+    NO SPLICE THIS SHIFT: 1
+    Slot  Part  Runs out
+    C     RES   15:20:00
+
+    """)
+}
+
+test "a splice that has to wait lets a less urgent one go first" with scenarios {
+  line = Line {
+    slots: "A,RES,477\nB,CAP,505",
+    job: "A,1\nB,1",
+    spares: "R1,RES,23\nR2,RES,1000\nC1,CAP,1000",
+    operators: ["Ann"],
+  }
+
+  line.expect_plan(0, """
+    Splice plan for Thu 7 Jan 2027 06:00:00 UTC to 14:00:00
+
+    UNCOVERED: none
+
+    SPLICES: 3
+    From      To        Slot  Part  Runs out  New reel  Operator
+    13:49:00  13:52:00  A     RES   13:57:00  R1        Ann
+    13:54:00  13:57:00  B     CAP   14:25:00  C1        Ann
+    13:57:00  14:00:00  A     RES   14:20:00  R2        Ann
+
+    NO SPLICE THIS SHIFT: 2
+    Slot  Part  Runs out
+    A     RES   8 Jan 07:00:00
+    B     CAP   8 Jan 07:05:00
+
+    """)
+}
+
+test "a runout is uncovered if its reel starts feeding too near the end of the shift"
+    with scenarios {
+  line = Line { slots: "A,RES,478", job: "A,1", spares: "R1,RES,22\nR2,RES,1000" }
+  line.expect_plan(1, """
+    Splice plan for Thu 7 Jan 2027 06:00:00 UTC to 14:00:00
+
+    UNCOVERED: 1
+    Slot  Part  Runs out  New reel  Why
+    A     RES   14:20:00  R2        no operator is free in time
+
+    SPLICES: 1
+    From      To        Slot  Part  Runs out  New reel  Operator
+    13:50:00  13:53:00  A     RES   13:58:00  R1        Ann
+
+    NO SPLICE THIS SHIFT: none
+
+    """)
+}
+
+test "spares are only used if they're asked for" with scenarios {
+  line = busy_line()
+  line.expect_plan(0, """
+    Splice plan for Thu 7 Jan 2027 06:00:00 UTC to 14:00:00
+    Only the first runout of each slot is planned.
+
+    UNCOVERED: none
+
+    SPLICES: 2
+    From      To        Slot  Part      Runs out  Operator
+    06:51:00  06:54:00  F01   RES-10K   06:59:00  Ann
+    09:49:00  09:52:00  F02   CAP-100N  09:57:00  Bo
+
+    NO SPLICE THIS SHIFT: 2
+    Slot  Part  Runs out
+    F03   MCU   17:29:30
+    F04   LED   not on this job
+
+    """)
+}
