@@ -1,5 +1,6 @@
 #!/usr/bin/env python3
 """Plans far more slots than a line has, and checks what's printed against the rules in SPEC.md."""
+import heapq
 import math
 import os
 import random
@@ -36,14 +37,6 @@ arguments = (
     f". --dry-run --boards-per-hour {RATE} --counted-at {COUNTED_AT.isoformat()}"
     f" --start {START.isoformat()} --shift-end {SHIFT_END.isoformat()}"
 )
-result = subprocess.run(
-    [os.environ["PROGRAM"], *arguments.split()],
-    env={**os.environ, "TZ": "UTC"},
-    capture_output=True,
-    text=True,
-    timeout=60,
-)
-assert result.returncode == 1, result.stderr
 
 
 def rows(section, title):
@@ -52,19 +45,31 @@ def rows(section, title):
     return [re.split("  +", line) for line in lines]
 
 
+def plan(*more):
+    result = subprocess.run(
+        [os.environ["PROGRAM"], *arguments.split(), *more],
+        env={**os.environ, "TZ": "UTC"},
+        capture_output=True,
+        text=True,
+        timeout=60,
+    )
+    assert result.returncode == 1, result.stderr
+    _, first, second, third = result.stdout.split("\n\n")
+    return rows(first, "UNCOVERED"), rows(second, "SPLICES"), rows(third, "NO SPLICE THIS SHIFT")
+
+
 def moment(shown):
     return datetime.strptime(f"2027 {'' if ' ' in shown else '7 Jan '}{shown}", "%Y %d %b %H:%M:%S")
 
 
-def runout(slot):
+def runout(slot, added=0):
     part, remaining, picks = slots[slot]
+    remaining += added
     boards = (remaining - remaining * Fraction(percents[part]) / 100) // picks
     return COUNTED_AT + timedelta(seconds=math.floor(boards * 3600 / Fraction(RATE)))
 
 
-_, first, second, third = result.stdout.split("\n\n")
-uncovered, splices = rows(first, "UNCOVERED"), rows(second, "SPLICES")
-not_due = rows(third, "NO SPLICE THIS SHIFT")
+uncovered, splices, not_due = plan()
 
 reels = [row[:3] for row in uncovered] + [row[2:5] for row in splices] + not_due
 assert sorted(slot for slot, _, _ in reels) == sorted(slots)
@@ -83,4 +88,49 @@ for start, end, slot, _, _, operator in splices:
     free_at[operator] = end
 
 # There's more work than the crew can do, so everyone is busy all shift.
+assert len(splices) == OPERATORS * 8 * 20
+
+# With spares, the runouts are settled again here. Only whether the crew had time is the program's.
+SPLICE_TIME, MARGIN = timedelta(minutes=3), timedelta(minutes=5)
+spares = {f"R{n}": (random.choice(parts), random.randrange(2000)) for n in range(SLOTS)}
+write("spares", "reel,part,remaining", (f"{r},{part},{n}" for r, (part, n) in spares.items()))
+uncovered, splices, not_due = plan("--spares", "spares.csv")
+
+stock = {part: [] for part in parts}
+for reel, (part, _) in spares.items():
+    stock[part].append(reel)
+
+spliced = {(row[2], moment(row[4])): row for row in splices}
+pending = [(runout(s), at, s, 0, START) for at, s in enumerate(slots) if slots[s][2]]
+heapq.heapify(pending)
+expected_uncovered, expected_not_due = [], []
+while pending:
+    time, at, slot, added, previous = heapq.heappop(pending)
+    if time > SHIFT_END + timedelta(minutes=30):
+        expected_not_due.append((slot, time))
+        continue
+
+    shelf, too_soon = stock[slots[slot][0]], time + SPLICE_TIME + MARGIN
+    reel = next((r for r in shelf if runout(slot, added + spares[r][1]) > too_soon), "none")
+    if reel != "none":
+        shelf.remove(reel)
+    if row := spliced.pop((slot, time), None):
+        assert row[5] == reel and moment(row[0]) >= previous and moment(row[1]) < time
+        added += spares[reel][1]
+        heapq.heappush(pending, (runout(slot, added), at, slot, added, time))
+    else:
+        expected_uncovered.append((slot, time, reel))
+
+assert not spliced
+assert [(row[0], moment(row[2]), row[3]) for row in uncovered] == expected_uncovered
+assert all((reel == "none") == (why == "no spare reel") for *_, reel, why in uncovered)
+assert [(slot, moment(shown)) for slot, _, shown in not_due if slots[slot][2]] == expected_not_due
+assert sorted(row[0] for row in uncovered + not_due) == sorted(slots)
+
+free_at = {}
+for start, end, *_, operator in splices:
+    start, end = moment(start), moment(end)
+    assert start >= free_at.get(operator, START) and end == start + SPLICE_TIME <= SHIFT_END
+    free_at[operator] = end
+
 assert len(splices) == OPERATORS * 8 * 20
