@@ -5,6 +5,7 @@ import smtp
 import unicode
 import ./forecast { BoardsPerHour, Count, Percent, Supply, Time }
 import ./planner { Reel }
+import ./runouts
 import ./stock { Spare }
 
 // The message names the file, and the line if there is one.
@@ -163,7 +164,9 @@ spec fn Export.is_reel_of(
 ) -> Bool {
   reel.slot == row.slot
     and reel.part == row.part
-    and (@is_on_job(row.slot) or reel.runout is none)
+    and (@is_on_job(row.slot) or (reel.runout is none and reel.supply is none))
+    and reel.feeds_from is none
+    and reel.spare is none
     and every used in @job {
       every reject in @rejects {
         if used.cells.slot == row.slot and reject.cells.part == row.part {
@@ -175,6 +178,7 @@ spec fn Export.is_reel_of(
 
           supply.is_never_late(reel.runout, counted_at, rate)
             and supply.is_never_early(reel.runout, counted_at, rate)
+            and (supply.picks_per_board == 0 or reel.supply == supply)
         }
       }
     }
@@ -208,6 +212,7 @@ fn index_rows<T>(file: Str, rows: [Row<T>], key_of: fn(T) -> Text) -> Map<Text, 
 // Returns a reel with its forecast for each row of slots.csv, in the same order.
 pub fn Export.reels(self, counted_at: Time, rate: BoardsPerHour) -> List<Reel> {
   claim succeeds == @is_complete()
+  claim if succeeds { runouts.are_first_reels(result, counted_at, rate) }
   claim if succeeds {
     result.size == @slots.size
       and every at, row in @slots { @is_reel_of(row.cells, result[at], counted_at, rate) }
@@ -225,6 +230,7 @@ pub fn Export.reels(self, counted_at: Time, rate: BoardsPerHour) -> List<Reel> {
   var reels = List<Reel>()
   for done, row in @slots {
     invariant reels.size == done
+    invariant every reel in reels { runouts.is_forecast(reel, counted_at, rate) }
     invariant every i in 0..done { @is_reel_of(@slots[i].cells, reels[i], counted_at, rate) }
 
     SlotRow { slot, part, remaining } = row.cells
@@ -255,7 +261,27 @@ pub fn Export.reels(self, counted_at: Time, rate: BoardsPerHour) -> List<Reel> {
 
 // Returns a spare for each row, in the same order.
 pub fn read_spares(file: Str, spares_csv: Str) -> List<Spare> {
-  rows = read_rows<SpareRow>(file, spares_csv)
+  claim if succeeds {
+    result.size == rows_in(spares_csv) and stock.are_distinct(result)
+  }
+
+  claim if succeeds {
+    any spares_of(_, rows) returned spares { spares == result and rows.size == result.size }
+  }
+
+  spares_of(file, read_rows<SpareRow>(file, spares_csv))
+}
+
+fn spares_of(file: Str, rows: [Row<SpareRow>]) -> List<Spare> {
+  claim succeeds == has_no_repeats(rows, row => row.reel)
+  claim if succeeds {
+    result.size == rows.size and every at, row in rows {
+      result[at].name == row.cells.reel
+        and result[at].part == row.cells.part
+        and result[at].remaining == row.cells.remaining
+    }
+  }
+
   _ = index_rows(file, rows, row => row.reel)
   rows.map(row => Spare {
     name: row.cells.reel,

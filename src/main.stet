@@ -10,6 +10,7 @@ import ./options { BadOption, Options }
 import ./planner { Plan }
 import ./relay { Delivery, Relay }
 import ./report { Report }
+import ./runouts
 
 table Exit       | code: u8 {
   all_covered    | 0
@@ -28,7 +29,8 @@ fn say(message: Str) { io.print_error("splice-mailer: {message}") }
 fn make_report(given: Options, crew: Crew) -> Report {
   claim if succeeds { result.crew == crew }
 
-  // The plan is for the shift that was asked for, and has each of the export's reels once.
+  // The plan is for the shift that was asked for, and has each of the export's reels once. With
+  // spares, it has those that follow them too.
   claim if succeeds {
     any Options.timing(asked, _, _, local) returned (counted_at, shift) {
       identical(asked, given)
@@ -39,6 +41,11 @@ fn make_report(given: Options, crew: Crew) -> Report {
           reels = export.reels(counted_at, given.boards_per_hour)
           if given.spares is none {
             is_permutation(result.plan.entries.map(entry => entry.reel), reels)
+          } else {
+            runouts.follows_each_slot(result.plan.entries, reels, counted_at, given.boards_per_hour)
+              and any exports.read_spares(_, _) returned spares {
+                runouts.uses_stock_once(result.plan.entries, spares)
+              }
           }
         }
     }

@@ -1,5 +1,6 @@
 // Decides which reels get a splice, who does each one, and when.
 import ./forecast { BoardsPerHour, Supply, Time, last_time }
+import ./roster
 import ./runouts
 import ./stock { Spare }
 
@@ -26,6 +27,10 @@ pub data Reel {
 
 // Returns what the slot feeds from next. A splice joins the tapes, so leftover parts carry on.
 pub fn Reel.followed_by(self, spare: Spare, counted_at: Time, rate: BoardsPerHour) -> Reel {
+  claim result.supply is some(supply)
+    and supply.is_never_late(result.runout, counted_at, rate)
+    and supply.is_never_early(result.runout, counted_at, rate)
+
   so_far = @supply else panic("a reel that runs out is on the job")
   supply = Supply { ..so_far, remaining: so_far.remaining + spare.remaining }
   Reel {
@@ -48,22 +53,21 @@ pub type Plan {
   pub readonly entries: List<Entry>,
   pub readonly uses_spares: Bool,
 }
-  claim if not @uses_spares {
-    (every entry in @entries { is_in_time(entry, @shift) })
-      and has_no_overlap(@entries)
-      and is_in_runout_order(@entries)
-      and (every at in 0..@entries.size { is_excused(@entries, at, @shift) })
-      and (every at in 0..@entries.size { is_dealt_in_turn(@entries, at, @shift) })
-      and (every at in 0..@entries.size { is_well_placed(@entries, at, @shift) })
-  }
+  claim every entry in @entries { is_in_time(entry, @shift) }
+  claim is_in_runout_order(@entries)
+  claim @uses_spares or has_no_overlap(@entries)
+  claim @uses_spares or every at in 0..@entries.size { is_excused(@entries, at, @shift) }
+  claim @uses_spares or every at in 0..@entries.size { is_dealt_in_turn(@entries, at, @shift) }
+  claim @uses_spares or every at in 0..@entries.size { is_well_placed(@entries, at, @shift) }
+  claim if @uses_spares { roster.is_well_dealt(@entries, @shift) }
 
 // Whether a splice that ends at this time beats the runout, and is within the shift.
-spec fn is_early_enough(end: Int, reel: Reel, shift: Shift) -> Bool {
+pub spec fn is_early_enough(end: Int, reel: Reel, shift: Shift) -> Bool {
   reel.runout is some(runout) and end < runout and end <= shift.end
 }
 
 // Whether the reel is safe, or else is listed as uncovered.
-spec fn is_in_time(entry: Entry, shift: Shift) -> Bool {
+pub spec fn is_in_time(entry: Entry, shift: Shift) -> Bool {
   is_due = entry.reel.runout is some(runout) and runout <= shift.end + shift.handover
   match entry.outcome {
     :splice(splice) => is_due
@@ -86,7 +90,7 @@ spec fn has_no_overlap(entries: [Entry]) -> Bool {
   }
 }
 
-spec fn is_in_runout_order(entries: [Entry]) -> Bool {
+pub spec fn is_in_runout_order(entries: [Entry]) -> Bool {
   every j, later in entries {
     if later.reel.runout is some(limit) {
       every i in 0..j { entries[i].reel.runout is some(runout) and runout <= limit }
@@ -127,12 +131,12 @@ spec fn is_soonest(entries: [Entry], at: Int, shift: Shift) -> Bool {
   }
 }
 
-spec fn keeps_margin(end: Int, reel: Reel, shift: Shift) -> Bool {
+pub spec fn keeps_margin(end: Int, reel: Reel, shift: Shift) -> Bool {
   reel.runout is some(runout) and end < runout and runout - end >= shift.margin
 }
 
 // Whether the operator goes home, or begins one of these entries' splices, at this time.
-spec fn is_called_away(operator: Int, time: Int, entries: [Entry], shift: Shift) -> Bool {
+pub spec fn is_called_away(operator: Int, time: Int, entries: [Entry], shift: Shift) -> Bool {
   time == shift.end or any entry in entries {
     entry.outcome is :splice(next) and next.operator == operator and next.start == time
   }
@@ -273,6 +277,19 @@ pub fn Plan.with_spares(
   rate: BoardsPerHour,
   shift: Shift,
 ) -> Plan {
+  proved require runouts.are_first_reels(reels, counted_at, rate) and stock.are_distinct(spares)
+  claim result.shift == shift and result.uses_spares
+  claim runouts.follows_each_slot(result.entries, reels, counted_at, rate)
+  claim runouts.uses_stock_once(result.entries, spares)
+
+  // If nothing is uncovered, no slot runs dry by the end of the handover.
+  claim result.entries.any(entry => entry.outcome is :uncovered) or every reel in reels {
+    any last in result.entries {
+      last.reel.slot == reel.slot
+        and if last.reel.runout is some(runout) { runout > shift.end + shift.handover }
+    }
+  }
+
   Plan { shift, entries: runouts.settle(reels, spares, counted_at, rate, shift), uses_spares: true }
 }
 

@@ -1,6 +1,10 @@
 // Deals out splices that may have to wait for their slots' previous runouts.
+part proofs/roster
+
 import ./forecast { last_time }
-import ./planner { Entry, Outcome, Reel, Shift, Splice }
+import ./planner {
+  Entry, Outcome, Reel, Shift, Splice, is_called_away, is_early_enough, is_in_time, keeps_margin,
+}
 
 // A splice in one operator's list. The times are for its start.
 data Booking {
@@ -20,8 +24,95 @@ pub type Roster {
   lists: List<List<Booking>>,  // Each operator's splices, in the order that they'll be done.
   turn: Size,
 }
+  claim @lists.size == @shift.operators and (@turn < @lists.size or @turn == 0)
+  claim every entry in @entries { is_in_time(entry, @shift) and waits_for_reel(entry) }
+  claim every list in @lists { is_workable(list, @shift) }
+  claim every operator, list in @lists { is_list_of(operator, list, @entries, @shift) }
+  claim every entry in @entries {
+    if lacks_time(entry) {
+      every list in @lists { has_no_room(list, entry.reel, @shift) }
+    }
+  }
+
+// Whether a splice has a reel to join on, and begins no sooner than its slot's previous runout.
+pub spec fn waits_for_reel(entry: Entry) -> Bool {
+  if entry.outcome is :splice(splice) {
+    entry.reel.spare is not none and splice.start >= (entry.reel.feeds_from else 0)
+  }
+}
+
+spec fn is_clear_of(outcome: Outcome, operator: Int, start: Int, end: Int) -> Bool {
+  if outcome is :splice(other) and other.operator == operator {
+    other.end <= start or end <= other.start
+  }
+}
+
+spec fn is_never_double_booked(entries: [Entry]) -> Bool {
+  every i, entry in entries {
+    every j, other in entries {
+      if i != j and entry.outcome is :splice(splice) {
+        is_clear_of(other.outcome, splice.operator, splice.start, splice.end)
+      }
+    }
+  }
+}
+
+// Whether a splice waits for the last whole minute that keeps its margin, or its operator is called
+// away.
+spec fn is_postponed(entry: Entry, entries: [Entry], shift: Shift) -> Bool {
+  if entry.outcome is :splice(splice) {
+    is_called_away(splice.operator, splice.end, entries, shift)
+      or not keeps_margin(splice.end - splice.end % 60 + 60, entry.reel, shift)
+  }
+}
+
+spec fn lacks_time(entry: Entry) -> Bool {
+  entry.outcome is :uncovered and entry.reel.spare is not none
+}
+
+spec fn may_start(start: Int, reel: Reel, shift: Shift) -> Bool {
+  start >= shift.start
+    and start >= (reel.feeds_from else 0)
+    and is_early_enough(start + shift.splice_time, reel, shift)
+}
+
+// Whether every operator is busy for some of every window that the reel could be spliced in.
+spec fn is_nobody_free(reel: Reel, entries: [Entry], shift: Shift) -> Bool {
+  every operator in 0..shift.operators {
+    every start: Int {
+      if may_start(start, reel, shift) {
+        any other in entries {
+          not is_clear_of(other.outcome, operator, start, start + shift.splice_time)
+        }
+      }
+    }
+  }
+}
+
+// Whether the entries only differ in the times of their splices.
+pub spec fn are_retimed(entries: [Entry], before: [Entry]) -> Bool {
+  entries.size == before.size and every at, entry in entries {
+    entry.reel == before[at].reel
+      and if before[at].outcome is :splice(pencilled) {
+        entry.outcome is :splice(splice) and splice.operator == pencilled.operator
+      } else {
+        entry.outcome == before[at].outcome
+      }
+  }
+}
+
+pub spec fn is_well_dealt(entries: [Entry], shift: Shift) -> Bool {
+  is_never_double_booked(entries)
+    and (every entry in entries { waits_for_reel(entry) })
+    and (every entry in entries { is_postponed(entry, entries, shift) })
+    and (every entry in entries {
+      if lacks_time(entry) { is_nobody_free(entry.reel, entries, shift) }
+    })
+}
 
 pub fn Roster.new(shift: Shift) -> Roster {
+  claim result.shift == shift and result.entries.is_empty()
+
   Roster { shift, entries: [], lists: List.filled(shift.operators, List<Booking>()), turn: 0 }
 }
 
@@ -43,12 +134,37 @@ fn Booking.squeezed_into(self, list: [Booking], place: Size, splice_time: Int) -
 // to the operator whose turn comes first, and to the end of their list. So a splice only leaves its
 // turn if some splice has had to wait for a previous runout.
 fn Roster.best_opening(self, booking: Booking) -> Opening? {
+  claim if result is some(opening) {
+    opening.operator < @lists.size
+      and fits(booking, @lists[opening.operator], opening.place, @shift.splice_time)
+  } else {
+    every list in @lists { fits_nowhere(booking, list, @shift.splice_time) }
+  }
+
   var best: Opening? = none
   for waited in 0..@lists.size {
+    invariant if best is some(opening) {
+      opening.operator < @lists.size
+        and fits(booking, @lists[opening.operator], opening.place, @shift.splice_time)
+    } else {
+      every other, list in @lists {
+        if (if other >= @turn { other - @turn } else { other - @turn + @lists.size }) < waited {
+          fits_nowhere(booking, list, @shift.splice_time)
+        }
+      }
+    }
+
     operator = (@turn + waited) % @lists.size
     list = @lists[operator]
     var delays_none = last_time  // The last start that keeps the margins of the splices below.
     for place in reverse 0..list.size + 1 {
+      invariant if best is some(opening) {
+        opening.operator < @lists.size
+          and fits(booking, @lists[opening.operator], opening.place, @shift.splice_time)
+      } else {
+        every tried in place..list.size + 1 { not fits(booking, list, tried, @shift.splice_time) }
+      }
+
       if place < list.size {
         delays_none = min(delays_none, list[place].with_margin) - @shift.splice_time
       }
@@ -66,20 +182,60 @@ fn Roster.best_opening(self, booking: Booking) -> Opening? {
 }
 
 // Inserts the booking, and takes the time that it needs from those below and above it.
-fn insert(edit list: List<Booking>, place: Size, booking: Booking, splice_time: Int) {
-  list.insert(place, booking)
+fn insert(edit list: List<Booking>, place: Size, booking: Booking, shift: Shift) {
+  proved require is_workable(list, shift) and fits(booking, list, place, shift.splice_time)
+  proved require booking.latest >= min(booking.with_margin, shift.end - shift.splice_time)
+  proved require booking.latest + shift.splice_time <= shift.end
+  claim is_workable(list, shift)
+  claim is_inserted(list, old list, place, booking)
+
+  list.insert(place, booking.squeezed_into(list, place, shift.splice_time))
+  spec inserted = list
   for at in place + 1..list.size {
-    list[at].earliest = max(list[at].earliest, list[at - 1].earliest + splice_time)
+    invariant list.size == inserted.size
+    invariant every i in 0..list.size {
+      if place < i < at {
+        list[i] == Booking { ..inserted[i], earliest: list[i].earliest }
+          and list[i].earliest >= inserted[i].earliest
+          and list[i].earliest <= list[i].latest
+      } else {
+        list[i] == inserted[i]
+      }
+    }
+
+    invariant every i in place + 1..at {
+      list[i].earliest >= list[i - 1].earliest + shift.splice_time
+    }
+
+    list[at].earliest = max(list[at].earliest, list[at - 1].earliest + shift.splice_time)
   }
 
+  spec delayed = list
   for at in reverse 0..place {
-    list[at].latest = min(list[at].latest, list[at + 1].latest - splice_time)
+    invariant list.size == delayed.size
+    invariant every i in 0..list.size {
+      if at <= i < place {
+        list[i] == Booking { ..delayed[i], latest: list[i].latest }
+          and list[i].earliest <= list[i].latest
+          and list[i].latest == min(delayed[i].latest, list[i + 1].latest - shift.splice_time)
+      } else {
+        list[i] == delayed[i]
+      }
+    }
+
+    list[at].latest = min(list[at].latest, list[at + 1].latest - shift.splice_time)
   }
 }
 
 // Adds an entry for the reel, and returns true if it gets a splice. No later reel can take that
 // away, so add the most urgent first.
 pub fn Roster.add(edit self, take reel: Reel) -> Bool {
+  claim @shift == old @shift
+  claim @entries.size == old @entries.size + 1 and @entries[..@entries.size - 1] == old @entries
+  claim @entries[@entries.size - 1].reel == reel
+    and result == (@entries[@entries.size - 1].outcome is :splice(_))
+
+  spec before = self
   var outcome: Outcome = :not_due
   if @shift.deadline(reel) is some(deadline) {
     outcome = :uncovered
@@ -93,11 +249,46 @@ pub fn Roster.add(edit self, take reel: Reel) -> Bool {
 
     if reel.spare is not none and @best_opening(booking) is some(opening) {
       Opening { operator, place, .. } = opening
-      squeezed = booking.squeezed_into(@lists[operator], place, @shift.splice_time)
-      insert(edit @lists[operator], place, squeezed, @shift.splice_time)
+      insert(edit @lists[operator], place, booking, @shift)
       @turn = (operator + 1) % @lists.size
-      start = squeezed.earliest
+      start = @lists[operator][place].earliest
       outcome = :splice(Splice { operator, start, end: start + @shift.splice_time })
+      proof inserting_keeps_list(
+        operator,
+        @lists[operator],
+        before.lists[operator],
+        place,
+        booking,
+        @entries,
+        Entry { reel, outcome },
+        @shift,
+      )
+      prove every entry in @entries {
+        if lacks_time(entry) { has_no_room(@lists[operator], entry.reel, @shift) }
+      } by {
+        inserting_makes_no_room(
+          @lists[operator],
+          before.lists[operator],
+          place,
+          booking,
+          entry.reel,
+          @shift,
+        )
+      }
+    } else {
+      prove every list in @lists {
+        if reel.spare is not none { has_no_room(list, reel, @shift) }
+      } by {
+        no_fit_is_no_room(booking, list, reel, @shift)
+      }
+    }
+  }
+
+  prove every operator, list in @lists {
+    is_list_of(operator, list, @entries + [Entry { reel, outcome }], @shift)
+  } by {
+    if not is_given_to(operator, Entry { reel, outcome }) {
+      adding_keeps_list(operator, list, @entries, Entry { reel, outcome }, @shift)
     }
   }
 
@@ -105,19 +296,56 @@ pub fn Roster.add(edit self, take reel: Reel) -> Bool {
   outcome is :splice(_)
 }
 
-// Returns the entries, with each splice as close to its margin as the operator's next one allows.
+// Moves each of the operator's splices as close to its margin as the next one allows.
+fn postpone(edit entries: [Entry], operator: Size, list: [Booking], shift: Shift) {
+  proved require is_workable(list, shift) and is_list_of(operator, list, entries, shift)
+  claim are_retimed(entries, old entries)
+  claim every at, entry in old entries { is_given_to(operator, entry) or entries[at] == entry }
+  claim is_all_placed(list, entries, shift)
+
+  var next_start = shift.end
+  for at, booking in reverse list {
+    invariant are_retimed(entries, old entries)
+    invariant every i, entry in old entries { is_given_to(operator, entry) or entries[i] == entry }
+    invariant next_start == start_at(at, list, entries, shift)
+    invariant every i in at..list.size { next_start <= start_at(i, list, entries, shift) }
+    invariant every i in at..list.size { is_placed(i, list, entries, shift) }
+
+    spec before = entries
+    wanted_end = shift.wanted_end(entries[booking.entry].reel)
+    start = max(booking.earliest, min(wanted_end, next_start) - shift.splice_time)
+    entries[booking.entry].outcome =
+      :splice(Splice { operator, start, end: start + shift.splice_time })
+    prove every i in at + 1..list.size + 1 {
+      start_at(i, list, entries, shift) == start_at(i, list, before, shift)
+    }
+
+    prove is_placed(at, list, entries, shift)
+    next_start = start
+  }
+}
+
+// Returns the entries, with a time for each splice.
 pub fn Roster.finish(take self) -> List<Entry> {
-  var entries = take @entries
-  for operator, list in @lists {
-    var next_start = @shift.end
-    for booking in reverse list {
-      wanted_end = @shift.wanted_end(entries[booking.entry].reel)
-      start = max(booking.earliest, min(wanted_end, next_start) - @shift.splice_time)
-      entries[booking.entry].outcome =
-        :splice(Splice { operator, start, end: start + @shift.splice_time })
-      next_start = start
+  claim are_retimed(result, old @entries)
+  claim every entry in result { is_in_time(entry, old @shift) }
+  claim is_well_dealt(result, old @shift)
+
+  Roster { shift, entries: pencilled, lists, .. } = take self
+  var entries = pencilled
+  for operator, list in lists {
+    invariant are_retimed(entries, old @entries)
+    invariant every done in 0..operator { is_all_placed(lists[done], entries, shift) }
+
+    spec before = entries
+    proof retiming_keeps_list(operator, list, entries, old @entries, shift)
+    postpone(edit entries, operator, list, shift)
+    prove every done in 0..operator { is_all_placed(lists[done], entries, shift) } by {
+      prove every booking in lists[done] { entries[booking.entry] == before[booking.entry] }
+      stays_placed(lists[done], entries, before, shift)
     }
   }
 
+  proof placed_lists_are_well_dealt(old self, entries)
   entries
 }

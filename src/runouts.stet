@@ -1,8 +1,94 @@
 // Follows each slot from one reel to the next, giving out the spares as they're needed.
+part proofs/runouts
+
 import ./forecast { BoardsPerHour, Time, last_time }
-import ./planner { Entry, Reel, Shift }
+import ./planner { Entry, Reel, Shift, is_in_runout_order, is_in_time }
 import ./roster { Roster }
 import ./stock { Spare, Stock }
+
+// Whether the reel's runout is the one that its supply gives.
+pub spec fn is_forecast(reel: Reel, counted_at: Time, rate: BoardsPerHour) -> Bool {
+  opaque
+  match reel.supply {
+    some(supply) => supply.is_never_late(reel.runout, counted_at, rate)
+      and supply.is_never_early(reel.runout, counted_at, rate)
+    none => reel.runout is none
+  }
+}
+
+// Whether there's one reel for each slot, and it's the one that was counted.
+pub spec fn are_first_reels(reels: [Reel], counted_at: Time, rate: BoardsPerHour) -> Bool {
+  (every reel in reels {
+    is_forecast(reel, counted_at, rate) and reel.feeds_from is none and reel.spare is none
+  })
+    and every j in 0..reels.size {
+      every i in 0..j { reels[i].slot != reels[j].slot }
+    }
+}
+
+// The position of the slot's last entry before `end`.
+spec fn last_of(slot: Str, entries: [Entry], end: Int) -> Int? {
+  decreases end
+  claim if result is some(at) {
+    0 <= at < end and at < entries.size and entries[at].reel.slot == slot
+  }
+
+  if end <= 0 { return none }
+  if entries.get(end - 1) is some(entry) and entry.reel.slot == slot {
+    end - 1
+  } else {
+    last_of(slot, entries, end - 1)
+  }
+}
+
+// Whether the reel takes over at the entry's runout, with all the parts so far and the spare's.
+spec fn takes_over(reel: Reel, previous: Entry) -> Bool {
+  previous.outcome is :splice(_)
+    and reel.part == previous.reel.part
+    and reel.feeds_from == previous.reel.runout
+    and previous.reel.spare is some(spare)
+    and previous.reel.supply is some(so_far)
+    and reel.supply is some(supply)
+    and supply.remaining == so_far.remaining + spare.remaining
+    and supply.picks_per_board == so_far.picks_per_board
+    and supply.rejects == so_far.rejects
+}
+
+// Whether the reel is what its slot feeds from after the entries before `end`.
+spec fn comes_next(reel: Reel, entries: [Entry], end: Int, reels: [Reel]) -> Bool {
+  match last_of(reel.slot, entries, end) {
+    some(previous) => takes_over(reel, entries[previous])
+    none => reels.has(Reel { ..reel, spare: none })
+  }
+}
+
+spec fn is_closed(slot: Str, entries: [Entry]) -> Bool {
+  last_of(slot, entries, entries.size) is some(last) and entries[last].outcome is not :splice(_)
+}
+
+// Whether each slot's entries run from its first reel, one splice at a time, to a runout that's
+// uncovered or isn't due.
+pub spec fn follows_each_slot(
+  entries: [Entry],
+  reels: [Reel],
+  counted_at: Time,
+  rate: BoardsPerHour,
+) -> Bool {
+  (every entry in entries { is_forecast(entry.reel, counted_at, rate) })
+    and (every at, entry in entries { comes_next(entry.reel, entries, at, reels) })
+    and (every reel in reels { is_closed(reel.slot, entries) })
+}
+
+// Whether each spare that's named is from the stock, is of its slot's part, and is only named once.
+pub spec fn uses_stock_once(entries: [Entry], spares: [Spare]) -> Bool {
+  every j, entry in entries {
+    if entry.reel.spare is some(spare) {
+      spares.has(spare) and spare.part == entry.reel.part and every i in 0..j {
+        if entries[i].reel.spare is some(other) { other.name != spare.name }
+      }
+    }
+  }
+}
 
 // A slot's next runout, and where the slot is listed.
 data Pending { reel: Reel, position: Size }
@@ -25,28 +111,74 @@ pub fn settle(
   rate: BoardsPerHour,
   shift: Shift,
 ) -> List<Entry> {
-  var pending = Heap.of(
-    List.filled_by(reels.size, position => Pending { reel: reels[position], position }),
-    is_sooner,
-  )
-  var stock = Stock(spares), roster = Roster(shift)
-  while pending.pop(is_sooner) is some(soonest) {
-    var reel = soonest.reel
-    if shift.deadline(reel) is not none {
-      reel.spare = stock.give_out(
-        reel.part,
-        spare => lasts_long_enough(reel.followed_by(spare, counted_at, rate), shift),
+  proved require are_first_reels(reels, counted_at, rate) and stock.are_distinct(spares)
+  claim every entry in result { is_in_time(entry, shift) }
+  claim roster.is_well_dealt(result, shift)
+  claim is_in_runout_order(result)
+  claim follows_each_slot(result, reels, counted_at, rate)
+  claim uses_stock_once(result, spares)
+
+  firsts = List.filled_by(reels.size, position => Pending { reel: reels[position], position })
+  spec listed = firsts
+  proof starts_on_track(listed, reels, counted_at, rate)
+  var pending = Heap.of(firsts, is_sooner), in_stock = Stock(spares), crew = Roster(shift)
+  proof any_order_is_on_track(pending.items(), listed, crew.entries, reels, counted_at, rate)
+  while not pending.is_empty() {
+    invariant crew.shift == shift and in_stock.spares == spares
+    invariant is_heap(pending.items(), is_sooner)
+    invariant is_in_runout_order(crew.entries)
+    invariant every entry in crew.entries {
+      every next in pending.items() { due_at(entry.reel) <= due_at(next.reel) }
+    }
+
+    invariant is_on_track(pending.items(), crew.entries, reels, counted_at, rate)
+    invariant is_accounted_for(crew.entries, spares, in_stock.is_taken)
+
+    spec waiting = pending.items()
+    spec settled = crew.entries
+    spec was_taken = in_stock.is_taken
+    soonest = pending.pop(is_sooner) else panic("a runout is pending")
+    spec others = pending.items()
+    proof any_order_is_on_track(others + [soonest], waiting, settled, reels, counted_at, rate)
+
+    var given: Size? = none
+    if shift.deadline(soonest.reel) is not none {
+      given = in_stock.give_out(
+        soonest.reel.part,
+        spare => lasts_long_enough(soonest.reel.followed_by(spare, counted_at, rate), shift),
       )
     }
 
-    if roster.add(reel) {
+    reel = Reel { ..soonest.reel, spare: given.map(at => spares[at]) }
+    is_spliced = crew.add(reel)
+    spec entry = crew.entries[settled.size]
+    prove crew.entries == settled + [entry]
+    proof giving_is_accounted_for(settled, entry, spares, was_taken, in_stock.is_taken, given)
+    if is_spliced {
       spare = reel.spare else panic("a splice has a spare")
-      pending.push(
-        Pending { reel: reel.followed_by(spare, counted_at, rate), position: soonest.position },
-        is_sooner,
+      next = Pending { ..soonest, reel: soonest.reel.followed_by(spare, counted_at, rate) }
+      prove due_at(reel) <= due_at(next.reel)
+      proof settling_stays_on_track(
+        others,
+        soonest,
+        [next],
+        settled,
+        entry,
+        reels,
+        counted_at,
+        rate,
       )
+      spec with_next = others + [next]
+      pending.push(next, is_sooner)
+      proof any_order_is_on_track(pending.items(), with_next, crew.entries, reels, counted_at, rate)
+    } else {
+      proof settling_stays_on_track(others, soonest, [], settled, entry, reels, counted_at, rate)
     }
   }
 
-  roster.finish()
+  spec pencilled = crew.entries
+  entries = crew.finish()
+  proof retiming_follows_each_slot(entries, pencilled, reels, counted_at, rate)
+  proof retiming_uses_stock_once(entries, pencilled, spares, in_stock.is_taken)
+  entries
 }

@@ -8,20 +8,68 @@ pub type Stock {
   pub readonly is_taken: List<Bool>,
   by_part: Map<Text, List<Size>>,  // Where each part's spares are, in order.
 }
+  claim @is_taken.size == @spares.size and is_index(@by_part, @spares)
+
+pub spec fn are_distinct(spares: [Spare]) -> Bool {
+  every j in 0..spares.size {
+    every i in 0..j { spares[i].name != spares[j].name }
+  }
+}
+
+spec fn is_index(by_part: Map<Text, List<Size>>, spares: [Spare]) -> Bool {
+  (every at, spare in spares { by_part.get(spare.part) is some(places) and places.has(at) })
+    and every part, places in by_part {
+      (every at in places { at < spares.size and spares[at].part == part })
+        and every j in 0..places.size {
+          every i in 0..j { places[i] < places[j] }
+        }
+    }
+}
 
 pub fn Stock.new(spares: [Spare]) -> Stock {
+  claim result.spares == spares and every is_taken in result.is_taken { not is_taken }
+
   var by_part = Map<Text, List<Size>>()
-  for at, spare in spares { by_part.get_or_insert(spare.part, []).push(at) }
+  for at, spare in spares {
+    invariant is_index(by_part, spares[..at])
+
+    by_part.get_or_insert(spare.part, []).push(at)
+  }
 
   Stock { spares, is_taken: List.filled(spares.size, false), by_part }
 }
 
-// Gives out the first unused spare of the part that's big enough.
-pub fn Stock.give_out(edit self, part: Str, is_big_enough: fn(Spare) -> Bool) -> Spare? {
-  for at in try @by_part.get(part) {
+pub spec fn Stock.offers(self, at: Int, part: Str) -> Bool {
+  @is_taken.get(at) == false and @spares[at].part == part
+}
+
+// Gives out the first unused spare of the part that's big enough, and returns its position.
+pub fn Stock.give_out(edit self, part: Str, is_big_enough: fn(Spare) -> Bool) -> Size? {
+  claim @spares == old @spares
+  claim if result is some(at) {
+    (old self).offers(at, part)
+      and is_big_enough(@spares[at])
+      and (every i in 0..at {
+        not ((old self).offers(i, part) and is_big_enough(@spares[i]))
+      })
+      and @is_taken == (old @is_taken).with_item_at(at, true)
+  } else {
+    @is_taken == old @is_taken
+      and every at, spare in @spares { not (@offers(at, part) and is_big_enough(spare)) }
+  }
+
+  places = try @by_part.get(part)
+  for done, at in places {
+    invariant @is_taken == old @is_taken
+    invariant every i in places[..done] { @is_taken[i] or not is_big_enough(@spares[i]) }
+
     if not @is_taken[at] and is_big_enough(@spares[at]) {
+      prove every i in 0..at {
+        if @spares[i].part == part { places[..done].has(i) }
+      }
+
       @is_taken[at] = true
-      return @spares[at]
+      return at
     }
   }
 

@@ -8,7 +8,8 @@ fn stock() -> Stock {
 }
 
 fn Stock.next(edit self, part: Str, at_least: Int = 0) -> Text {
-  @give_out(part, spare => spare.remaining >= at_least)?.name else "none"
+  at = @give_out(part, spare => spare.remaining >= at_least) else return "none"
+  @spares[at].name
 }
 
 test "a part's spares go out in the file's order, once each" {

@@ -1,0 +1,324 @@
+// What roster.stet's proofs say about an operator's list.
+part of roster
+
+// Whether each splice has a start that leaves time for the others, and `latest` is no earlier than
+// the splices below make it.
+spec fn is_workable(list: [Booking], shift: Shift) -> Bool {
+  every at, booking in list {
+    booking.earliest <= booking.latest
+      and if at + 1 < list.size {
+        next = list[at + 1]
+        booking.earliest + shift.splice_time <= next.earliest
+          and booking.latest + shift.splice_time <= next.latest
+          and booking.latest >= min(booking.with_margin, next.latest - shift.splice_time)
+      } else {
+        booking.latest >= min(booking.with_margin, shift.end - shift.splice_time)
+      }
+  } and every booking in list { booking.latest + shift.splice_time <= shift.end }
+}
+
+spec fn is_booking_of(operator: Int, booking: Booking, entries: [Entry], shift: Shift) -> Bool {
+  entries.get(booking.entry) is some(entry)
+    and entry.outcome is :splice(splice)
+    and splice.operator == operator
+    and may_start(booking.earliest, entry.reel, shift)
+    and may_start(booking.latest, entry.reel, shift)
+    and entry.reel.runout is some(runout)
+    and booking.with_margin == runout - max(shift.margin, 1) - shift.splice_time
+}
+
+spec fn is_given_to(operator: Int, entry: Entry) -> Bool {
+  entry.outcome is :splice(splice) and splice.operator == operator
+}
+
+// Whether the list has each of the operator's splices once, and nothing else.
+spec fn is_list_of(operator: Int, list: [Booking], entries: [Entry], shift: Shift) -> Bool {
+  opaque
+  (every booking in list { is_booking_of(operator, booking, entries, shift) })
+    and (every j in 0..list.size {
+      every i in 0..j { list[i].entry != list[j].entry }
+    })
+    and every at, entry in entries {
+      if is_given_to(operator, entry) {
+        any booking in list { booking.entry == at }
+      }
+    }
+}
+
+spec fn fits(booking: Booking, list: [Booking], place: Int, splice_time: Int) -> Bool {
+  if not (0 <= place <= list.size) { return false }
+  earliest = if place > 0 {
+    max(booking.earliest, list[place - 1].earliest + splice_time)
+  } else {
+    booking.earliest
+  }
+
+  earliest <= booking.latest
+    and (place == list.size or earliest + splice_time <= list[place].latest)
+}
+
+spec fn fits_nowhere(booking: Booking, list: [Booking], splice_time: Int) -> Bool {
+  every place in 0..list.size + 1 { not fits(booking, list, place, splice_time) }
+}
+
+// Whether this splice would overlap one that starts at `start`, wherever it's placed.
+spec fn is_in_the_way(booking: Booking, start: Int, splice_time: Int) -> Bool {
+  start < booking.earliest + splice_time and booking.latest < start + splice_time
+}
+
+// This stays true as the list grows, since each booking's times only narrow.
+spec fn has_no_room(list: [Booking], reel: Reel, shift: Shift) -> Bool {
+  opaque
+  every start: Int {
+    if may_start(start, reel, shift) {
+      any booking in list { is_in_the_way(booking, start, shift.splice_time) }
+    }
+  }
+}
+
+spec fn is_narrowed(booking: Booking, before: Booking) -> Bool {
+  booking.entry == before.entry
+    and booking.with_margin == before.with_margin
+    and booking.earliest >= before.earliest
+    and booking.latest <= before.latest
+}
+
+spec fn is_inserted(list: [Booking], before: [Booking], place: Int, added: Booking) -> Bool {
+  0 <= place <= before.size
+    and list.size == before.size + 1
+    and is_narrowed(list[place], added)
+    and (every at in 0..place { is_narrowed(list[at], before[at]) })
+    and (every at in place..before.size { is_narrowed(list[at + 1], before[at]) })
+}
+
+proof fn adding_keeps_list(
+  operator: Int,
+  list: [Booking],
+  entries: [Entry],
+  added: Entry,
+  shift: Shift,
+) {
+  require is_list_of(operator, list, entries, shift) and not is_given_to(operator, added)
+  claim is_list_of(operator, list, entries + [added], shift)
+}
+
+proof fn inserting_keeps_list(
+  operator: Int,
+  list: [Booking],
+  before: [Booking],
+  place: Int,
+  booking: Booking,
+  entries: [Entry],
+  added: Entry,
+  shift: Shift,
+) {
+  require is_list_of(operator, before, entries, shift) and is_inserted(list, before, place, booking)
+  require is_workable(list, shift)
+  require booking.entry == entries.size
+    and is_booking_of(operator, booking, entries + [added], shift)
+  claim is_list_of(operator, list, entries + [added], shift)
+
+  prove every at in 0..place { is_narrowed(list[at], before[at]) }
+  prove every at in place + 1..list.size { is_narrowed(list[at], before[at - 1]) }
+  prove every at in 0..list.size { is_booking_of(operator, list[at], entries + [added], shift) }
+  prove every j in 0..list.size {
+    every i in 0..j { list[i].entry != list[j].entry }
+  }
+
+  prove every at in 0..before.size {
+    any each in list { each.entry == before[at].entry }
+  } by {
+    prove list[if at < place { at } else { at + 1 }].entry == before[at].entry
+  }
+}
+
+proof fn inserting_makes_no_room(
+  list: [Booking],
+  before: [Booking],
+  place: Int,
+  added: Booking,
+  reel: Reel,
+  shift: Shift,
+) {
+  require has_no_room(before, reel, shift) and is_inserted(list, before, place, added)
+  claim has_no_room(list, reel, shift)
+
+  prove every at in 0..before.size {
+    any booking in list { is_narrowed(booking, before[at]) }
+  } by {
+    prove is_narrowed(list[if at < place { at } else { at + 1 }], before[at])
+  }
+}
+
+proof fn no_fit_is_no_room(booking: Booking, list: [Booking], reel: Reel, shift: Shift) {
+  require fits_nowhere(booking, list, shift.splice_time)
+  require every start: Int {
+    if may_start(start, reel, shift) { booking.earliest <= start <= booking.latest }
+  }
+
+  claim has_no_room(list, reel, shift)
+
+  prove every start: Int {
+    if may_start(start, reel, shift) {
+      any other in list { is_in_the_way(other, start, shift.splice_time) }
+    }
+  } by {
+    place = list.find_where(other => start < other.earliest + shift.splice_time) else list.size
+    prove not fits(booking, list, place, shift.splice_time)
+    prove place < list.size and is_in_the_way(list[place], start, shift.splice_time)
+  }
+}
+
+// When the list's splice starts. The end of the shift comes after the last.
+spec fn start_at(at: Int, list: [Booking], entries: [Entry], shift: Shift) -> Int {
+  if list.get(at) is some(booking)
+      and entries.get(booking.entry) is some(entry)
+      and entry.outcome is :splice(splice) {
+    splice.start
+  } else {
+    shift.end
+  }
+}
+
+spec fn is_placed(at: Int, list: [Booking], entries: [Entry], shift: Shift) -> Bool {
+  list.get(at) is some(booking)
+    and entries.get(booking.entry) is some(entry)
+    and entry.outcome is :splice(splice)
+    and booking.earliest <= splice.start <= booking.latest
+    and splice.end == splice.start + shift.splice_time
+    and (every later in at + 1..list.size { splice.end <= start_at(later, list, entries, shift) })
+    and (splice.end == start_at(at + 1, list, entries, shift)
+      or not keeps_margin(splice.end - splice.end % 60 + 60, entry.reel, shift))
+}
+
+spec fn is_all_placed(list: [Booking], entries: [Entry], shift: Shift) -> Bool {
+  opaque
+  every at in 0..list.size { is_placed(at, list, entries, shift) }
+}
+
+proof fn retiming_keeps_list(
+  operator: Int,
+  list: [Booking],
+  entries: [Entry],
+  before: [Entry],
+  shift: Shift,
+) {
+  require is_list_of(operator, list, before, shift) and are_retimed(entries, before)
+  claim is_list_of(operator, list, entries, shift)
+}
+
+proof fn stays_placed(list: [Booking], entries: [Entry], before: [Entry], shift: Shift) {
+  require is_all_placed(list, before, shift)
+  require every booking in list { entries.get(booking.entry) == before.get(booking.entry) }
+  claim is_all_placed(list, entries, shift)
+
+  prove every at in 0..list.size + 1 {
+    start_at(at, list, entries, shift) == start_at(at, list, before, shift)
+  }
+}
+
+proof fn placed_splice_is_sound(
+  index: Int,
+  operator: Int,
+  list: [Booking],
+  entries: [Entry],
+  shift: Shift,
+) {
+  require is_list_of(operator, list, entries, shift) and is_all_placed(list, entries, shift)
+  require 0 <= index < entries.size and is_given_to(operator, entries[index])
+  claim entries[index].outcome is :splice(splice)
+    and splice.end == splice.start + shift.splice_time
+    and may_start(splice.start, entries[index].reel, shift)
+    and every j, other in entries {
+      j == index or is_clear_of(other.outcome, operator, splice.start, splice.end)
+    }
+
+  claim is_postponed(entries[index], entries, shift)
+
+  if list.find_where(booking => booking.entry == index) is some(at)
+      and entries[index].outcome is :splice(splice) {
+    prove is_placed(at, list, entries, shift)
+    prove every i in 0..list.size {
+      i == at or is_clear_of(entries[list[i].entry].outcome, operator, splice.start, splice.end)
+    } by {
+      prove is_placed(i, list, entries, shift)
+      prove if i < at {
+        start_at(i, list, entries, shift) + shift.splice_time <= start_at(at, list, entries, shift)
+      }
+
+      prove if at < i { splice.end <= start_at(i, list, entries, shift) }
+    }
+
+    prove is_called_away(operator, start_at(at + 1, list, entries, shift), entries, shift)
+  }
+}
+
+proof fn no_room_is_busy(
+  operator: Int,
+  start: Int,
+  reel: Reel,
+  list: [Booking],
+  entries: [Entry],
+  shift: Shift,
+) {
+  require is_list_of(operator, list, entries, shift) and is_all_placed(list, entries, shift)
+  require has_no_room(list, reel, shift) and may_start(start, reel, shift) and start <= shift.end
+  claim any other in entries {
+    not is_clear_of(other.outcome, operator, start, start + shift.splice_time)
+  }
+
+  if list.find_where(booking => is_in_the_way(booking, start, shift.splice_time)) is some(at) {
+    prove is_placed(at, list, entries, shift)
+    prove not is_clear_of(
+      entries[list[at].entry].outcome,
+      operator,
+      start,
+      start + shift.splice_time,
+    )
+  }
+}
+
+proof fn placed_lists_are_well_dealt(roster: Roster, entries: [Entry]) {
+  require are_retimed(entries, roster.entries)
+  require every list in roster.lists { is_all_placed(list, entries, roster.shift) }
+  claim every entry in entries { is_in_time(entry, roster.shift) }
+  claim is_well_dealt(entries, roster.shift)
+
+  shift = roster.shift
+  prove every operator, list in roster.lists { is_list_of(operator, list, entries, shift) } by {
+    retiming_keeps_list(operator, list, entries, roster.entries, shift)
+  }
+
+  prove every at, entry in entries {
+    is_in_time(entry, shift)
+      and waits_for_reel(entry)
+      and is_postponed(entry, entries, shift)
+      and if entry.outcome is :splice(splice) {
+        every j, other in entries {
+          j == at or is_clear_of(other.outcome, splice.operator, splice.start, splice.end)
+        }
+      }
+  } by {
+    prove is_in_time(roster.entries[at], shift) and waits_for_reel(roster.entries[at])
+    if entry.outcome is :splice(splice) {
+      placed_splice_is_sound(at, splice.operator, roster.lists[splice.operator], entries, shift)
+    }
+  }
+
+  prove every at, entry in entries {
+    if lacks_time(entry) { is_nobody_free(entry.reel, entries, shift) }
+  } by {
+    prove lacks_time(roster.entries[at])
+    prove every operator in 0..shift.operators {
+      every start: Int {
+        if may_start(start, entry.reel, shift) {
+          any other in entries {
+            not is_clear_of(other.outcome, operator, start, start + shift.splice_time)
+          }
+        }
+      }
+    } by {
+      no_room_is_busy(operator, start, entry.reel, roster.lists[operator], entries, shift)
+    }
+  }
+}

@@ -1,0 +1,200 @@
+// What holds each time around the loop in runouts.stet, and why.
+part of runouts
+
+spec fn due_at(reel: Reel) -> Int { reel.runout else last_time + 1 }
+
+// Whether the entries are right so far, and each slot that isn't closed has its next reel pending.
+spec fn is_on_track(
+  pending: [Pending],
+  entries: [Entry],
+  reels: [Reel],
+  counted_at: Time,
+  rate: BoardsPerHour,
+) -> Bool {
+  opaque
+  (every entry in entries { is_forecast(entry.reel, counted_at, rate) })
+    and (every at, entry in entries { comes_next(entry.reel, entries, at, reels) })
+    and (every next in pending {
+      is_forecast(next.reel, counted_at, rate)
+        and comes_next(next.reel, entries, entries.size, reels)
+    })
+    and (every slot: Text { pending_for(slot, pending) <= 1 })
+    and (every reel in reels {
+      pending_for(reel.slot, pending) == 1 or is_closed(reel.slot, entries)
+    })
+}
+
+spec fn pending_for(slot: Str, pending: [Pending]) -> Int {
+  pending.count(next => next.reel.slot == slot)
+}
+
+proof fn is_pending_once(slot: Text, pending: [Pending]) {
+  require every j in 0..pending.size {
+    every i in 0..j { pending[i].reel.slot != pending[j].reel.slot }
+  }
+
+  claim pending_for(slot, pending)
+    == if pending.any(next => next.reel.slot == slot) { 1 } else { 0 }
+
+  if pending.size > 0 { is_pending_once(slot, pending[..pending.size - 1]) }
+}
+
+proof fn starts_on_track(pending: [Pending], reels: [Reel], counted_at: Time, rate: BoardsPerHour) {
+  require are_first_reels(reels, counted_at, rate)
+  require pending.size == reels.size and every at, reel in reels { pending[at].reel == reel }
+  claim is_on_track(pending, [], reels, counted_at, rate)
+
+  prove every slot: Text { pending_for(slot, pending) <= 1 } by { is_pending_once(slot, pending) }
+  prove every at, reel in reels { pending_for(reel.slot, pending) == 1 } by {
+    prove pending[at].reel.slot == reel.slot
+    is_pending_once(reel.slot, pending)
+  }
+
+  prove every at, next in pending { Reel { ..next.reel, spare: none } == reels[at] }
+}
+
+proof fn any_order_is_on_track(
+  pending: [Pending],
+  before: [Pending],
+  entries: [Entry],
+  reels: [Reel],
+  counted_at: Time,
+  rate: BoardsPerHour,
+) {
+  require is_permutation(pending, before) and is_on_track(before, entries, reels, counted_at, rate)
+  claim is_on_track(pending, entries, reels, counted_at, rate)
+
+  prove every slot: Text { pending_for(slot, pending) == pending_for(slot, before) }
+  prove every next in pending { before.has(next) }
+}
+
+proof fn has_same_last(slot: Text, entries: [Entry], others: [Entry], end: Int) {
+  require end <= entries.size and end <= others.size
+  require every at in 0..end { entries[at].reel.slot == others[at].reel.slot }
+  claim last_of(slot, entries, end) == last_of(slot, others, end)
+  decreases end
+
+  if end > 0 { has_same_last(slot, entries, others, end - 1) }
+}
+
+// `added` has the slot's next reel, if the entry is a splice.
+proof fn settling_stays_on_track(
+  others: [Pending],
+  soonest: Pending,
+  added: [Pending],
+  settled: [Entry],
+  entry: Entry,
+  reels: [Reel],
+  counted_at: Time,
+  rate: BoardsPerHour,
+) {
+  require is_on_track(others + [soonest], settled, reels, counted_at, rate)
+  require entry.reel == Reel { ..soonest.reel, spare: entry.reel.spare }
+  require added.size == if entry.outcome is :splice(_) { 1 } else { 0 }
+  require every next in added {
+    next.reel.slot == entry.reel.slot
+      and takes_over(next.reel, entry)
+      and is_forecast(next.reel, counted_at, rate)
+  }
+
+  claim is_on_track(others + added, settled + [entry], reels, counted_at, rate)
+
+  entries = settled + [entry]
+  prove every slot: Text {
+    every end in 0..settled.size + 1 { last_of(slot, entries, end) == last_of(slot, settled, end) }
+  } by {
+    has_same_last(slot, entries, settled, end)
+  }
+
+  prove every slot: Text {
+    last_of(slot, entries, entries.size)
+      == if slot == entry.reel.slot {
+        some(settled.size)
+      } else {
+        last_of(slot, settled, settled.size)
+      }
+  }
+
+  prove (others + [soonest])[others.size] == soonest
+  prove is_forecast(soonest.reel, counted_at, rate)
+    and comes_next(soonest.reel, settled, settled.size, reels)
+  prove is_forecast(entry.reel, counted_at, rate)
+  prove every at, each in entries { comes_next(each.reel, entries, at, reels) }
+
+  prove every slot: Text {
+    pending_for(slot, others + [soonest])
+      == pending_for(slot, others) + if slot == entry.reel.slot { 1 } else { 0 }
+  }
+
+  prove every slot: Text {
+    pending_for(slot, others + added)
+      == pending_for(slot, others) + if slot == entry.reel.slot { added.size } else { 0 }
+  }
+
+  prove pending_for(entry.reel.slot, others) == 0
+  prove every at, next in others {
+    is_forecast(next.reel, counted_at, rate) and comes_next(next.reel, entries, entries.size, reels)
+  } by {
+    prove (others + [soonest])[at] == next
+    prove next.reel.slot != entry.reel.slot
+  }
+}
+
+proof fn retiming_follows_each_slot(
+  entries: [Entry],
+  before: [Entry],
+  reels: [Reel],
+  counted_at: Time,
+  rate: BoardsPerHour,
+) {
+  require is_on_track([], before, reels, counted_at, rate) and roster.are_retimed(entries, before)
+  claim follows_each_slot(entries, reels, counted_at, rate)
+
+  prove every slot: Text {
+    every end in 0..before.size + 1 { last_of(slot, entries, end) == last_of(slot, before, end) }
+  } by {
+    has_same_last(slot, entries, before, end)
+  }
+}
+
+// Whether the stock knows of every spare that the entries name.
+spec fn is_accounted_for(entries: [Entry], spares: [Spare], is_taken: [Bool]) -> Bool {
+  opaque
+  uses_stock_once(entries, spares) and is_taken.size == spares.size and every entry in entries {
+    every at, spare in spares {
+      if entry.reel.spare is some(named) and named.name == spare.name { is_taken[at] }
+    }
+  }
+}
+
+proof fn giving_is_accounted_for(
+  settled: [Entry],
+  entry: Entry,
+  spares: [Spare],
+  was_taken: [Bool],
+  is_taken: [Bool],
+  given: Size?,
+) {
+  require is_accounted_for(settled, spares, was_taken) and stock.are_distinct(spares)
+  require if given is some(at) {
+    was_taken.get(at) == false
+      and is_taken == was_taken.with_item_at(at, true)
+      and spares.get(at) is some(spare)
+      and entry.reel.spare == spare
+      and spare.part == entry.reel.part
+  } else {
+    is_taken == was_taken and entry.reel.spare is none
+  }
+
+  claim is_accounted_for(settled + [entry], spares, is_taken)
+}
+
+proof fn retiming_uses_stock_once(
+  entries: [Entry],
+  before: [Entry],
+  spares: [Spare],
+  is_taken: [Bool],
+) {
+  require is_accounted_for(before, spares, is_taken) and roster.are_retimed(entries, before)
+  claim uses_stock_once(entries, spares)
+}
