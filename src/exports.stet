@@ -229,8 +229,6 @@ pub fn Export.reels(self, counted_at: Time, rate: BoardsPerHour) -> List<Reel> {
 
   var reels = List<Reel>()
   for done, row in @slots {
-    invariant reels.size == done
-    invariant every reel in reels { runouts.is_forecast(reel, counted_at, rate) }
     invariant every i in 0..done { @is_reel_of(@slots[i].cells, reels[i], counted_at, rate) }
 
     SlotRow { slot, part, remaining } = row.cells

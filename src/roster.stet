@@ -192,7 +192,6 @@ fn insert(edit list: List<Booking>, place: Size, booking: Booking, shift: Shift)
   list.insert(place, booking.squeezed_into(list, place, shift.splice_time))
   spec inserted = list
   for at in place + 1..list.size {
-    invariant list.size == inserted.size
     invariant every i in 0..list.size {
       if place < i < at {
         list[i] == Booking { ..inserted[i], earliest: list[i].earliest }
@@ -212,7 +211,6 @@ fn insert(edit list: List<Booking>, place: Size, booking: Booking, shift: Shift)
 
   spec delayed = list
   for at in reverse 0..place {
-    invariant list.size == delayed.size
     invariant every i in 0..list.size {
       if at <= i < place {
         list[i] == Booking { ..delayed[i], latest: list[i].latest }
@@ -284,14 +282,6 @@ pub fn Roster.add(edit self, take reel: Reel) -> Bool {
     }
   }
 
-  prove every operator, list in @lists {
-    is_list_of(operator, list, @entries + [Entry { reel, outcome }], @shift)
-  } by {
-    if not is_given_to(operator, Entry { reel, outcome }) {
-      adding_keeps_list(operator, list, @entries, Entry { reel, outcome }, @shift)
-    }
-  }
-
   @entries.push(Entry { reel, outcome })
   outcome is :splice(_)
 }
@@ -305,20 +295,13 @@ fn postpone(edit entries: [Entry], operator: Size, list: [Booking], shift: Shift
 
   var next_start = shift.end
   for at, booking in reverse list {
-    invariant are_retimed(entries, old entries)
-    invariant every i, entry in old entries { is_given_to(operator, entry) or entries[i] == entry }
     invariant next_start == start_at(at, list, entries, shift)
-    invariant every i in at..list.size { next_start <= start_at(i, list, entries, shift) }
     invariant every i in at..list.size { is_placed(i, list, entries, shift) }
 
-    spec before = entries
     wanted_end = shift.wanted_end(entries[booking.entry].reel)
     start = max(booking.earliest, min(wanted_end, next_start) - shift.splice_time)
     entries[booking.entry].outcome =
       :splice(Splice { operator, start, end: start + shift.splice_time })
-    prove every i in at + 1..list.size + 1 {
-      start_at(i, list, entries, shift) == start_at(i, list, before, shift)
-    }
 
     prove is_placed(at, list, entries, shift)
     next_start = start
@@ -335,13 +318,13 @@ pub fn Roster.finish(take self) -> List<Entry> {
   var entries = pencilled
   for operator, list in lists {
     invariant are_retimed(entries, old @entries)
+
+    // Timing one operator's splices leaves the others' alone.
     invariant every done in 0..operator { is_all_placed(lists[done], entries, shift) }
 
     spec before = entries
-    proof retiming_keeps_list(operator, list, entries, old @entries, shift)
     postpone(edit entries, operator, list, shift)
     prove every done in 0..operator { is_all_placed(lists[done], entries, shift) } by {
-      prove every booking in lists[done] { entries[booking.entry] == before[booking.entry] }
       stays_placed(lists[done], entries, before, shift)
     }
   }

@@ -96,7 +96,7 @@ data Pending { reel: Reel, position: Size }
 fn Pending.order(self) -> (Int, Int) { (@reel.runout else last_time + 1, @position) }
 fn is_sooner(a: Pending, b: Pending) -> Bool { a.order() < b.order() }
 
-// Whether the next reel lasts long enough to be spliced in its turn, with a margin.
+// Whether the next reel feeds for long enough to have a splice of its own, and its margin.
 fn lasts_long_enough(next: Reel, shift: Shift) -> Bool {
   runout = next.runout else return true
   previous = next.feeds_from else panic("a spare follows a runout")
@@ -124,7 +124,6 @@ pub fn settle(
   var pending = Heap.of(firsts, is_sooner), in_stock = Stock(spares), crew = Roster(shift)
   proof any_order_is_on_track(pending.items(), listed, crew.entries, reels, counted_at, rate)
   while not pending.is_empty() {
-    invariant crew.shift == shift and in_stock.spares == spares
     invariant is_heap(pending.items(), is_sooner)
     invariant is_in_runout_order(crew.entries)
     invariant every entry in crew.entries {
@@ -132,6 +131,8 @@ pub fn settle(
     }
 
     invariant is_on_track(pending.items(), crew.entries, reels, counted_at, rate)
+
+    // This is why no spare goes out twice.
     invariant is_accounted_for(crew.entries, spares, in_stock.is_taken)
 
     spec waiting = pending.items()

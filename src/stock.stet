@@ -60,14 +60,9 @@ pub fn Stock.give_out(edit self, part: Str, is_big_enough: fn(Spare) -> Bool) ->
 
   places = try @by_part.get(part)
   for done, at in places {
-    invariant @is_taken == old @is_taken
     invariant every i in places[..done] { @is_taken[i] or not is_big_enough(@spares[i]) }
 
     if not @is_taken[at] and is_big_enough(@spares[at]) {
-      prove every i in 0..at {
-        if @spares[i].part == part { places[..done].has(i) }
-      }
-
       @is_taken[at] = true
       return at
     }

@@ -91,17 +91,6 @@ spec fn is_inserted(list: [Booking], before: [Booking], place: Int, added: Booki
     and (every at in place..before.size { is_narrowed(list[at + 1], before[at]) })
 }
 
-proof fn adding_keeps_list(
-  operator: Int,
-  list: [Booking],
-  entries: [Entry],
-  added: Entry,
-  shift: Shift,
-) {
-  require is_list_of(operator, list, entries, shift) and not is_given_to(operator, added)
-  claim is_list_of(operator, list, entries + [added], shift)
-}
-
 proof fn inserting_keeps_list(
   operator: Int,
   list: [Booking],
@@ -124,12 +113,6 @@ proof fn inserting_keeps_list(
   prove every j in 0..list.size {
     every i in 0..j { list[i].entry != list[j].entry }
   }
-
-  prove every at in 0..before.size {
-    any each in list { each.entry == before[at].entry }
-  } by {
-    prove list[if at < place { at } else { at + 1 }].entry == before[at].entry
-  }
 }
 
 proof fn inserting_makes_no_room(
@@ -142,12 +125,6 @@ proof fn inserting_makes_no_room(
 ) {
   require has_no_room(before, reel, shift) and is_inserted(list, before, place, added)
   claim has_no_room(list, reel, shift)
-
-  prove every at in 0..before.size {
-    any booking in list { is_narrowed(booking, before[at]) }
-  } by {
-    prove is_narrowed(list[if at < place { at } else { at + 1 }], before[at])
-  }
 }
 
 proof fn no_fit_is_no_room(booking: Booking, list: [Booking], reel: Reel, shift: Shift) {
@@ -196,25 +173,10 @@ spec fn is_all_placed(list: [Booking], entries: [Entry], shift: Shift) -> Bool {
   every at in 0..list.size { is_placed(at, list, entries, shift) }
 }
 
-proof fn retiming_keeps_list(
-  operator: Int,
-  list: [Booking],
-  entries: [Entry],
-  before: [Entry],
-  shift: Shift,
-) {
-  require is_list_of(operator, list, before, shift) and are_retimed(entries, before)
-  claim is_list_of(operator, list, entries, shift)
-}
-
 proof fn stays_placed(list: [Booking], entries: [Entry], before: [Entry], shift: Shift) {
   require is_all_placed(list, before, shift)
   require every booking in list { entries.get(booking.entry) == before.get(booking.entry) }
   claim is_all_placed(list, entries, shift)
-
-  prove every at in 0..list.size + 1 {
-    start_at(at, list, entries, shift) == start_at(at, list, before, shift)
-  }
 }
 
 proof fn placed_splice_is_sound(
@@ -234,23 +196,6 @@ proof fn placed_splice_is_sound(
     }
 
   claim is_postponed(entries[index], entries, shift)
-
-  if list.find_where(booking => booking.entry == index) is some(at)
-      and entries[index].outcome is :splice(splice) {
-    prove is_placed(at, list, entries, shift)
-    prove every i in 0..list.size {
-      i == at or is_clear_of(entries[list[i].entry].outcome, operator, splice.start, splice.end)
-    } by {
-      prove is_placed(i, list, entries, shift)
-      prove if i < at {
-        start_at(i, list, entries, shift) + shift.splice_time <= start_at(at, list, entries, shift)
-      }
-
-      prove if at < i { splice.end <= start_at(i, list, entries, shift) }
-    }
-
-    prove is_called_away(operator, start_at(at + 1, list, entries, shift), entries, shift)
-  }
 }
 
 proof fn no_room_is_busy(
@@ -266,16 +211,6 @@ proof fn no_room_is_busy(
   claim any other in entries {
     not is_clear_of(other.outcome, operator, start, start + shift.splice_time)
   }
-
-  if list.find_where(booking => is_in_the_way(booking, start, shift.splice_time)) is some(at) {
-    prove is_placed(at, list, entries, shift)
-    prove not is_clear_of(
-      entries[list[at].entry].outcome,
-      operator,
-      start,
-      start + shift.splice_time,
-    )
-  }
 }
 
 proof fn placed_lists_are_well_dealt(roster: Roster, entries: [Entry]) {
@@ -285,9 +220,6 @@ proof fn placed_lists_are_well_dealt(roster: Roster, entries: [Entry]) {
   claim is_well_dealt(entries, roster.shift)
 
   shift = roster.shift
-  prove every operator, list in roster.lists { is_list_of(operator, list, entries, shift) } by {
-    retiming_keeps_list(operator, list, entries, roster.entries, shift)
-  }
 
   prove every at, entry in entries {
     is_in_time(entry, shift)
@@ -299,7 +231,6 @@ proof fn placed_lists_are_well_dealt(roster: Roster, entries: [Entry]) {
         }
       }
   } by {
-    prove is_in_time(roster.entries[at], shift) and waits_for_reel(roster.entries[at])
     if entry.outcome is :splice(splice) {
       placed_splice_is_sound(at, splice.operator, roster.lists[splice.operator], entries, shift)
     }

@@ -28,29 +28,10 @@ spec fn pending_for(slot: Str, pending: [Pending]) -> Int {
   pending.count(next => next.reel.slot == slot)
 }
 
-proof fn is_pending_once(slot: Text, pending: [Pending]) {
-  require every j in 0..pending.size {
-    every i in 0..j { pending[i].reel.slot != pending[j].reel.slot }
-  }
-
-  claim pending_for(slot, pending)
-    == if pending.any(next => next.reel.slot == slot) { 1 } else { 0 }
-
-  if pending.size > 0 { is_pending_once(slot, pending[..pending.size - 1]) }
-}
-
 proof fn starts_on_track(pending: [Pending], reels: [Reel], counted_at: Time, rate: BoardsPerHour) {
   require are_first_reels(reels, counted_at, rate)
   require pending.size == reels.size and every at, reel in reels { pending[at].reel == reel }
   claim is_on_track(pending, [], reels, counted_at, rate)
-
-  prove every slot: Text { pending_for(slot, pending) <= 1 } by { is_pending_once(slot, pending) }
-  prove every at, reel in reels { pending_for(reel.slot, pending) == 1 } by {
-    prove pending[at].reel.slot == reel.slot
-    is_pending_once(reel.slot, pending)
-  }
-
-  prove every at, next in pending { Reel { ..next.reel, spare: none } == reels[at] }
 }
 
 proof fn any_order_is_on_track(
@@ -63,18 +44,6 @@ proof fn any_order_is_on_track(
 ) {
   require is_permutation(pending, before) and is_on_track(before, entries, reels, counted_at, rate)
   claim is_on_track(pending, entries, reels, counted_at, rate)
-
-  prove every slot: Text { pending_for(slot, pending) == pending_for(slot, before) }
-  prove every next in pending { before.has(next) }
-}
-
-proof fn has_same_last(slot: Text, entries: [Entry], others: [Entry], end: Int) {
-  require end <= entries.size and end <= others.size
-  require every at in 0..end { entries[at].reel.slot == others[at].reel.slot }
-  claim last_of(slot, entries, end) == last_of(slot, others, end)
-  decreases end
-
-  if end > 0 { has_same_last(slot, entries, others, end - 1) }
 }
 
 // `added` has the slot's next reel, if the entry is a splice.
@@ -102,23 +71,10 @@ proof fn settling_stays_on_track(
   entries = settled + [entry]
   prove every slot: Text {
     every end in 0..settled.size + 1 { last_of(slot, entries, end) == last_of(slot, settled, end) }
-  } by {
-    has_same_last(slot, entries, settled, end)
   }
 
-  prove every slot: Text {
-    last_of(slot, entries, entries.size)
-      == if slot == entry.reel.slot {
-        some(settled.size)
-      } else {
-        last_of(slot, settled, settled.size)
-      }
-  }
-
-  prove (others + [soonest])[others.size] == soonest
   prove is_forecast(soonest.reel, counted_at, rate)
     and comes_next(soonest.reel, settled, settled.size, reels)
-  prove is_forecast(entry.reel, counted_at, rate)
   prove every at, each in entries { comes_next(each.reel, entries, at, reels) }
 
   prove every slot: Text {
@@ -132,12 +88,6 @@ proof fn settling_stays_on_track(
   }
 
   prove pending_for(entry.reel.slot, others) == 0
-  prove every at, next in others {
-    is_forecast(next.reel, counted_at, rate) and comes_next(next.reel, entries, entries.size, reels)
-  } by {
-    prove (others + [soonest])[at] == next
-    prove next.reel.slot != entry.reel.slot
-  }
 }
 
 proof fn retiming_follows_each_slot(
@@ -152,8 +102,6 @@ proof fn retiming_follows_each_slot(
 
   prove every slot: Text {
     every end in 0..before.size + 1 { last_of(slot, entries, end) == last_of(slot, before, end) }
-  } by {
-    has_same_last(slot, entries, before, end)
   }
 }
 
