@@ -5,7 +5,9 @@
   into any operator's list at any place, and the splices around it move to make room. But those keep
   their operators and their order. So where several splices have to wait for their slots' previous
   runouts, one can be uncovered that another dealing would cover. The printed plan never leaves an
-  operator free for it, which is what the ticket asks.
+  operator free for it, which is what the ticket asks. Against a full search, this happened in none
+  of 1,500 random shifts whose spares lasted 20 to 400 minutes, and in 192 of 1,500 one-hour shifts
+  whose spares lasted 9 to 40.
 
 ## Rules that must always hold
 1. A forecast runout, first or later, is never later than the time when the remaining count, less

@@ -49,6 +49,31 @@ To mail it, give your own times and relay, with the password in the variable `RE
 It exits with 0 if every reel is covered, 1 if some aren't, 2 for bad input, and 3 if the plan
 couldn't be printed or a mail may not have gone. Standard error says what became of each mail.
 
+### Planning the reels that follow
+That plans only the first runout of each slot. To plan them all, add `--spares example/spares.csv`,
+a CSV file with a row for each spare reel and the columns `reel`, `part` and `remaining`. The plan
+and the operators' mails then say which reel to fetch:
+
+    UNCOVERED: 2
+    Slot  Part          Runs out  New reel  Why
+    F04   LED-GRN-0603  06:03:30  D-0518    no operator is free in time
+    F05   MCU-QFN48     06:04:00  none      no spare reel
+
+- Each runout that's due takes the first unused spare of its part that puts it off by more than the
+  splice time plus the margin. The earliest runout chooses first.
+- The slot's next runout is forecast from its count plus those of its spares so far, and its splice
+  can't begin before the previous runout.
+- A slot is followed until a runout isn't due or is uncovered, so it may have splices and then be
+  uncovered.
+
+### Limits
+- A slot that job.csv leaves out is taken to be idle, so a file that was cut short can hide a runout.
+- The line is taken to start at `--counted-at`. If it was running sooner on those counts, every
+  forecast is that much too late.
+- A slow relay can deliver a list after the plan's start, and it still counts as mailed.
+- `--margin` should be at least one board's time. A runout is when the last whole board is finished,
+  and the tape's last part can go up to a board before that.
+
 ## What's proved, and what's tested
 These are proved for every input, of a run that doesn't crash. The proofs assume the claims of
 Stet's libraries.
@@ -63,14 +88,19 @@ Stet's libraries.
   rate. Otherwise they're accepted.
 - Each person has the name, address and role of their own row, and no two operators share a name or
   an address.
+- Each spare has the name, part and count of its own row. Once their rows are read, the spares are
+  refused just when a reel is listed twice.
 
 **The forecast and the plan**
 - A forecast is the time when the last whole board that the reel can build, less its expected
   rejects, is finished, rounded down to the second. It's never later.
-- Every reel appears exactly once, and the plan is for the times and spans that the options give.
-- No operator has two windows that overlap, and the operators take the splices in turn.
+- The plan is for the times and spans that the options give.
+- No operator has two windows that overlap.
 - Every splice gets its full time within the shift, and ends before its reel's forecast runout.
   Every other reel that's due is marked uncovered.
+
+**Without `--spares`**
+- Every reel appears exactly once, and the operators take the splices in turn.
 - A reel is only uncovered if the crew already has as many splices as fit before it runs out or the
   shift ends, all on reels that run out no later.
 - A splice keeps its margin, unless the crew already has as many splices as could end any sooner,
@@ -78,10 +108,22 @@ Stet's libraries.
 - A splice ends no earlier than the last whole minute that keeps its margin, unless it ends just as
   its operator's next splice begins or the shift ends.
 
+**With `--spares`**
+- Each slot's runouts appear once each, earliest first. All but the last have a splice and a spare,
+  and the last is uncovered or isn't due. So if none is uncovered, no slot is forecast to run dry by
+  the end of the handover.
+- A later runout is forecast as the first is, from the slot's count plus its spares' so far.
+- Every spare that's named is from the file, and none is given out twice or to a slot of another
+  part.
+- No splice begins before its slot's previous runout.
+- A runout that has a spare is only uncovered if the plan leaves no operator free for it.
+- A splice ends no earlier than the last whole minute that keeps its margin, unless it ends just as
+  its operator's next splice begins or the shift ends.
+
 **The mail**
-- The lead's letter has one row for each slot, in the right section, with the plan's own times and
-  operator. The uncovered reels come first, and the subject says "All covered" only if there are
-  none.
+- The lead's letter has one row for each of the plan's reels, in the right section, with the plan's
+  own times, spare and operator. The uncovered reels come first, and the subject says "All covered"
+  only if there are none.
 - An operator's letter has all of their splices and nobody else's, in the order that they begin.
 - Each letter gets one try, with its own person as the only recipient. One is only left out if it
   can't be written as a mail, or an earlier try found the relay unusable.
@@ -97,11 +139,16 @@ Stet's libraries.
 cells and the calls to the SMTP client. So these are only tested:
 - Opening the right files, reading each cell into its field, and that a well-formed file or a valid
   crew is accepted.
+- Refusing a blank name, or a spare with a blank part.
 - Refusing a file in which stray quotes have joined several rows into one.
 - Reading the command line, reading a time, and writing one in the local zone.
 - Laying out a letter's cells as text, its opening lines, and the reason beside an uncovered reel.
-- That no other schedule covers more reels, that a tie goes by slots.csv's order, and that the plan
-  keeps every margin if any schedule could.
+- That a tie goes by slots.csv's order.
+- Without `--spares`, that no other schedule covers more reels, and that the plan keeps every margin
+  if any schedule could. With it, neither is promised (see NOTES.md).
+- With `--spares`, that a runout takes the first spare that's big enough, and has `no spare reel`
+  only if there's none. Also that splices are dealt and placed as without it unless one would begin
+  too early, and that one only loses margin if it can't begin sooner in its operator's list.
 - What goes over the connection, which certificates are trusted, telling apart a mail that wasn't
   sent, one that may have been and an unusable relay, and keeping a relay's echo of the password out
   of the output.
