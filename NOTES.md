@@ -1,13 +1,7 @@
 # Notes
 
 ## Open questions
-- **With `--spares`, should the whole plan be dealt again to save one runout?** A runout is fitted
-  into any operator's list at any place, and the splices around it move to make room. But those keep
-  their operators and their order. So where several splices have to wait for their slots' previous
-  runouts, one can be uncovered that another dealing would cover. The printed plan never leaves an
-  operator free for it, which is what the ticket asks. Against a full search, this happened in none
-  of 1,500 random shifts whose spares lasted 20 to 400 minutes, and in 192 of 1,500 one-hour shifts
-  whose spares lasted 9 to 40.
+None.
 
 ## Rules that must always hold
 1. A forecast runout, first or later, is never later than the time when the remaining count, less
@@ -26,6 +20,8 @@
 8. No spare is given out twice, or to a slot of another part.
 9. With `--spares`, "All covered" means that no slot is forecast to run dry by the end of the
    handover.
+10. Nobody is given a splice during the break. Time in it doesn't count as free in rule 5.
+11. The line doesn't stop for the break, so no forecast is put off by it.
 
 ## Other rules
 - The line is taken to run without a stop from `--counted-at`. A stop only makes a forecast early.
@@ -73,3 +69,20 @@ With `--spares`:
 - Splices are dealt and placed as without the option, unless that would begin one too early. Then a
   splice goes where the least margin is lost: to the first such operator in turn, as far down their
   list as it can. The next turn is the following operator's.
+- The plan is never dealt again to save a runout. A runout is fitted into any operator's list at any
+  place, and the splices around it move to make room, but keep their operators and their order. So
+  one can be uncovered that another dealing would cover.
+
+With a break:
+- A splice would fall in the break if its usual window does, which ends on the last whole minute
+  that keeps its margin, or as its operator's next splice begins or the shift ends.
+- One that's brought forward ends just as the break starts, even off the whole minute, and its
+  operator's earlier splices move forward to make room. Where they can't all fit, the reels that run
+  out first go before the break.
+- A reel that's uncovered because of the break has `no operator is free in time`, unless another
+  reason comes first.
+- With `--spares`, a splice whose margin calls for it to begin before the break ends only goes after
+  the break if no operator can fit it in before. That comes ahead of its turn, and of losing the
+  least margin. No splice is pushed past the break to make room for a less urgent one.
+- The break has no say in which spare is taken, so a small spare can lead to a runout that's
+  uncovered during the break.
