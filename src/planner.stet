@@ -6,13 +6,17 @@ import ./stock { Spare }
 
 pub type Seconds = Int where 0 <= it <= last_time
 
+// The whole crew is away from `start` up to `end`, while the line runs on.
+pub data Break { start: Time, end: Time } where start < end
+
 pub data Shift {
   start: Time,  // No splice begins before this.
   end: Time,
   operators: Size,
   splice_time: Seconds,
-  margin: Seconds,    // How long before its runout a splice should end, if there's room.
-  handover: Seconds,  // The next shift can't be counted on for this long after `end`.
+  margin: Seconds,      // How long before its runout a splice should end, if there's room.
+  handover: Seconds,    // The next shift can't be counted on for this long after `end`.
+  meal: Break? = none,  // This may be partly or wholly outside the shift.
 } where start < end, splice_time > 0
 
 // What a slot feeds from until one runout. Only a plan with spares has several for a slot.
@@ -170,9 +174,25 @@ pub fn Shift.wanted_end(self, reel: Reel) -> Int {
   (runout - max(@margin, 1)).floor_div(60) * 60
 }
 
-// Deals the reels to the operators in turn, a round at a time with no gaps, and skips any that
-// would be too late. As all splices take the same time, no plan covers more if the reels are in
-// order.
+// Returns the break, if a splice that starts at this time would have any of its window in it.
+fn Shift.break_hit_by(self, start: Int) -> Break? {
+  meal = try @meal
+  if meal.start - @splice_time < start < meal.end { meal } else { none }
+}
+
+// Returns the first start, from this one on, that keeps a splice out of the break.
+pub fn Shift.put_off(self, start: Int) -> Int {
+  if @break_hit_by(start) is some(meal) { meal.end } else { start }
+}
+
+// Returns the last start, up to this one, that keeps a splice out of the break.
+pub fn Shift.brought_forward(self, start: Int) -> Int {
+  if @break_hit_by(start) is some(meal) { meal.start - @splice_time } else { start }
+}
+
+// Deals the reels to the operators in turn, a round at a time with no gap but the break, and skips
+// any that would be too late. As all splices take the same time, no plan covers more if the reels
+// are in order.
 fn assign(reels: [Reel], shift: Shift) -> List<Entry> {
   claim result.map(entry => entry.reel) == reels
   claim every entry in result { is_in_time(entry, shift) }
@@ -182,7 +202,7 @@ fn assign(reels: [Reel], shift: Shift) -> List<Entry> {
   claim every at in 0..result.size { is_soonest(result, at, shift) }
 
   spec var rounds_done = 0
-  var entries = List<Entry>(), round_start = shift.start, operator: Size = 0
+  var entries = List<Entry>(), round_start = shift.put_off(shift.start), operator: Size = 0
   for reel in reels {
     invariant round_start >= shift.start and (operator < shift.operators or operator == 0)
     invariant round_start == shift.start + rounds_done * shift.splice_time
@@ -205,7 +225,7 @@ fn assign(reels: [Reel], shift: Shift) -> List<Entry> {
     operator += 1
     if operator == shift.operators {
       operator = 0
-      round_start = round_end
+      round_start = shift.put_off(round_end)
       spec rounds_done += 1
     }
   }
@@ -213,8 +233,8 @@ fn assign(reels: [Reel], shift: Shift) -> List<Entry> {
   entries
 }
 
-// Moves each splice as close to its margin as the operator's next one allows, since a reel can only
-// be spliced once the end of its tape is in reach.
+// Moves each splice as close to its margin as the break and the operator's next one allow, since a
+// reel can only be spliced once the end of its tape is in reach.
 fn postpone(edit entries: [Entry], shift: Shift) {
   proved require every entry in entries { is_in_time(entry, shift) }
   proved require has_no_overlap(entries)
@@ -251,10 +271,10 @@ fn postpone(edit entries: [Entry], shift: Shift) {
 
     :splice(splice) = entries[at].outcome else continue
     wanted_end = shift.wanted_end(entries[at].reel)
-    end = max(splice.end, min(wanted_end, next_start[splice.operator]))
-    start = end - shift.splice_time
+    usual_start = min(wanted_end, next_start[splice.operator]) - shift.splice_time
+    start = max(splice.start, shift.brought_forward(usual_start))
     next_start[splice.operator] = start
-    entries[at].outcome = :splice(Splice { ..splice, start, end })
+    entries[at].outcome = :splice(Splice { ..splice, start, end: start + shift.splice_time })
   }
 }
 
