@@ -190,6 +190,8 @@ pub fn Shift.brought_forward(self, start: Int) -> Int {
   if @break_hit_by(start) is some(meal) { meal.start - @splice_time } else { start }
 }
 
+pub fn Shift.is_after_break(self, start: Int) -> Bool { @meal is some(meal) and start >= meal.end }
+
 // Deals the reels to the operators in turn, a round at a time with no gap but the break, and skips
 // any that would be too late. As all splices take the same time, no plan covers more if the reels
 // are in order.

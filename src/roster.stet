@@ -6,7 +6,8 @@ import ./planner {
   Entry, Outcome, Reel, Shift, Splice, is_called_away, is_early_enough, is_in_time, keeps_margin,
 }
 
-// A splice in one operator's list. The times are for its start.
+// A splice in one operator's list. The times are for its start, and `earliest` and `latest` both
+// keep it out of the break.
 data Booking {
   entry: Size,
   earliest: Int,     // This leaves time for the splices above it in the list,
@@ -15,7 +16,20 @@ data Booking {
 }
 
 // A place in an operator's list where a new splice fits.
-data Opening { operator: Size, place: Size, lost_margin: Int }
+data Opening {
+  operator: Size,
+  place: Size,
+  is_put_off: Bool,  // It's after the break, though the splice is wanted sooner.
+  lost_margin: Int,
+}
+
+// What the splices below a place in a list ask of a new one there. They can only be delayed by one
+// on their own side of the break, so each side has the last start that keeps their margins.
+data Below {
+  keeps_earlier: Int = last_time,
+  keeps_later: Int = last_time,
+  earlier_time: Int = 0,  // How long those before the break take.
+}
 
 // Until it's finished, a splice is only pencilled in: its operator is settled, but not its time.
 pub type Roster {
@@ -117,23 +131,46 @@ pub fn Roster.new(shift: Shift) -> Roster {
 }
 
 // Returns the booking with the times that are left to it at this place in the list.
-fn Booking.squeezed_into(self, list: [Booking], place: Size, splice_time: Int) -> Booking {
+fn Booking.squeezed_into(self, list: [Booking], place: Size, shift: Shift) -> Booking {
   var booking = self
   if place > 0 {
-    booking.earliest = max(@earliest, list[place - 1].earliest + splice_time)
+    booking.earliest = max(@earliest, shift.put_off(list[place - 1].earliest + shift.splice_time))
   }
 
   if place < list.size {
-    booking.latest = min(@latest, list[place].latest - splice_time)
+    booking.latest = min(@latest, shift.brought_forward(list[place].latest - shift.splice_time))
   }
 
   booking
 }
 
-// Returns the opening that costs the least margin, of this splice or one that it delays. A tie goes
-// to the operator whose turn comes first, and to the end of their list. So a splice only leaves its
-// turn if some splice has had to wait for a previous runout.
-fn Roster.best_opening(self, booking: Booking) -> Opening? {
+// Takes in the next splice up the list.
+fn Below.add(edit self, booking: Booking, shift: Shift) {
+  if shift.is_after_break(booking.earliest) {
+    @keeps_later = min(@keeps_later, booking.with_margin) - shift.splice_time
+  } else {
+    @keeps_earlier = min(@keeps_earlier, booking.with_margin) - shift.splice_time
+    @earlier_time += shift.splice_time
+  }
+}
+
+fn Below.is_pushed_past_break(self, start: Int, shift: Shift) -> Bool {
+  @earlier_time > 0 and shift.is_after_break(shift.put_off(start + @earlier_time))
+}
+
+// Returns the most margin that's lost if the booking goes here, by it or by a splice below.
+fn Below.lost_margin(self, booking: Booking, shift: Shift) -> Int {
+  delays_none = if shift.is_after_break(booking.earliest) { @keeps_later } else { @keeps_earlier }
+  max(booking.earliest - min(booking.with_margin, delays_none), 0)
+}
+
+fn Opening.cost(self) -> (Bool, Int) { (@is_put_off, @lost_margin) }
+
+// Returns the opening that costs the least margin, of this splice or one that it delays, but only
+// puts the splice off for the break if it has to. A tie goes to the operator whose turn comes
+// first, and to the end of their list. So a splice only leaves its turn if some splice has had to
+// wait for a previous runout.
+fn Roster.best_opening(self, booking: Booking, wanted_start: Int) -> Opening? {
   claim if result is some(opening) {
     opening.operator < @lists.size
       and fits(booking, @lists[opening.operator], opening.place, @shift.splice_time)
@@ -156,7 +193,7 @@ fn Roster.best_opening(self, booking: Booking) -> Opening? {
 
     operator = (@turn + waited) % @lists.size
     list = @lists[operator]
-    var delays_none = last_time  // The last start that keeps the margins of the splices below.
+    var below = Below {}
     for place in reverse 0..list.size + 1 {
       invariant if best is some(opening) {
         opening.operator < @lists.size
@@ -165,16 +202,24 @@ fn Roster.best_opening(self, booking: Booking) -> Opening? {
         every tried in place..list.size + 1 { not fits(booking, list, tried, @shift.splice_time) }
       }
 
-      if place < list.size {
-        delays_none = min(delays_none, list[place].with_margin) - @shift.splice_time
+      if place < list.size { below.add(list[place], @shift) }
+      squeezed = booking.squeezed_into(list, place, @shift)
+      if squeezed.earliest > squeezed.latest { continue }
+
+      // Those splices are more urgent, so it's no worse for this one to go past the break instead.
+      if best is not none and below.is_pushed_past_break(squeezed.earliest, @shift) { continue }
+
+      found = Opening {
+        operator,
+        place,
+        is_put_off: @shift.is_after_break(squeezed.earliest)
+          and not @shift.is_after_break(wanted_start),
+        lost_margin: below.lost_margin(squeezed, @shift),
       }
 
-      squeezed = booking.squeezed_into(list, place, @shift.splice_time)
-      if squeezed.earliest > squeezed.latest { continue }
-      lost_margin = max(squeezed.earliest - min(booking.with_margin, delays_none), 0)
-      if best is some(other) and other.lost_margin <= lost_margin { continue }
-      best = Opening { operator, place, lost_margin }
-      if lost_margin == 0 { return best }
+      if best is some(other) and other.cost() <= found.cost() { continue }
+      best = found
+      if found.cost() == (false, 0) { return best }
     }
   }
 
@@ -189,7 +234,7 @@ fn insert(edit list: List<Booking>, place: Size, booking: Booking, shift: Shift)
   claim is_workable(list, shift)
   claim is_inserted(list, old list, place, booking)
 
-  list.insert(place, booking.squeezed_into(list, place, shift.splice_time))
+  list.insert(place, booking.squeezed_into(list, place, shift))
   spec inserted = list
   for at in place + 1..list.size {
     invariant every i in 0..list.size {
@@ -206,7 +251,8 @@ fn insert(edit list: List<Booking>, place: Size, booking: Booking, shift: Shift)
       list[i].earliest >= list[i - 1].earliest + shift.splice_time
     }
 
-    list[at].earliest = max(list[at].earliest, list[at - 1].earliest + shift.splice_time)
+    list[at].earliest =
+      max(list[at].earliest, shift.put_off(list[at - 1].earliest + shift.splice_time))
   }
 
   spec delayed = list
@@ -221,7 +267,8 @@ fn insert(edit list: List<Booking>, place: Size, booking: Booking, shift: Shift)
       }
     }
 
-    list[at].latest = min(list[at].latest, list[at + 1].latest - shift.splice_time)
+    list[at].latest =
+      min(list[at].latest, shift.brought_forward(list[at + 1].latest - shift.splice_time))
   }
 }
 
@@ -240,12 +287,13 @@ pub fn Roster.add(edit self, take reel: Reel) -> Bool {
     runout = reel.runout else panic("a reel that's due has a runout")
     booking = Booking {
       entry: @entries.size,
-      earliest: max(@shift.start, reel.feeds_from else @shift.start),
-      latest: deadline - @shift.splice_time,
+      earliest: @shift.put_off(max(@shift.start, reel.feeds_from else @shift.start)),
+      latest: @shift.brought_forward(deadline - @shift.splice_time),
       with_margin: runout - max(@shift.margin, 1) - @shift.splice_time,
     }
 
-    if reel.spare is not none and @best_opening(booking) is some(opening) {
+    wanted_start = @shift.wanted_end(reel) - @shift.splice_time
+    if reel.spare is not none and @best_opening(booking, wanted_start) is some(opening) {
       Opening { operator, place, .. } = opening
       insert(edit @lists[operator], place, booking, @shift)
       @turn = (operator + 1) % @lists.size
@@ -286,7 +334,7 @@ pub fn Roster.add(edit self, take reel: Reel) -> Bool {
   outcome is :splice(_)
 }
 
-// Moves each of the operator's splices as close to its margin as the next one allows.
+// Moves each of the operator's splices as close to its margin as the break and the next one allow.
 fn postpone(edit entries: [Entry], operator: Size, list: [Booking], shift: Shift) {
   proved require is_workable(list, shift) and is_list_of(operator, list, entries, shift)
   claim are_retimed(entries, old entries)
@@ -299,7 +347,8 @@ fn postpone(edit entries: [Entry], operator: Size, list: [Booking], shift: Shift
     invariant every i in at..list.size { is_placed(i, list, entries, shift) }
 
     wanted_end = shift.wanted_end(entries[booking.entry].reel)
-    start = max(booking.earliest, min(wanted_end, next_start) - shift.splice_time)
+    usual_start = min(wanted_end, next_start) - shift.splice_time
+    start = max(booking.earliest, shift.brought_forward(usual_start))
     entries[booking.entry].outcome =
       :splice(Splice { operator, start, end: start + shift.splice_time })
 

@@ -1,5 +1,5 @@
 import ./forecast { Time }
-import ./planner { Plan }
+import ./planner { Break, Plan }
 import ./stock { Spare }
 
 fn shift_of(operators: Size) -> Shift {
@@ -64,6 +64,35 @@ test "with no operators, every reel that's due is uncovered" {
   expect summary([(none, 7800), (none, 7801)], shift_of(0)) == ["uncovered", "not due"]
 }
 
+fn with_meal(operators: Size) -> Shift {
+  Shift { ..shift_of(operators), meal: Break { start: 1800, end: 3600 } }
+}
+
+test "a splice is only brought forward as far as its slot's previous runout" {
+  expect summary([(1620, 3900)], with_meal(1)) == ["by 0 1620-1800"]
+  expect summary([(1621, 3900)], with_meal(1)) == ["by 0 3600-3780"]
+  expect summary([(1621, 3780)], with_meal(1)) == ["uncovered"]
+}
+
+test "a splice leaves its turn, or its place in the list, to be brought forward" {
+  expect summary([(1620, 3000), (none, 3000), (1620, 3900)], with_meal(2))
+    == ["by 0 1620-1800", "by 1 1440-1620", "by 1 1620-1800"]
+  expect summary([(1620, 3000), (none, 3900)], with_meal(1)) == ["by 0 1620-1800", "by 0 1440-1620"]
+}
+
+test "a splice is brought forward past one that has to follow the break" {
+  expect summary([(2000, 3800), (1620, each(4050, 4200))], with_meal(1))
+    == ["by 0 3600-3780", "by 0 1620-1800"]
+}
+
+test "a splice isn't pushed past the break to bring a less urgent one forward" {
+  expect summary([(1600, 3800), (1441, 4000)], with_meal(1)) == ["by 0 1620-1800", "by 0 3600-3780"]
+}
+
+test "a splice is brought forward even if that costs more margin than following the break" {
+  expect summary([(1500, 2000), (1380, 4070)], with_meal(1)) == ["by 0 1560-1740", "by 0 1380-1560"]
+}
+
 type Tick = Int where 0 <= it <= 14
 type Few = Int where 0 <= it <= 3
 
@@ -74,7 +103,10 @@ test "splices are dealt and placed as without spares, unless one would begin too
   operators: Few,
   splice_ticks: Few,
   margin_ticks: Few,
+  meal_start: Tick,
+  meal_ticks: Few,
 ) {
+  meal = Break { start: meal_start * 40, end: meal_start * 40 + max(meal_ticks * 45, 1) }
   shift = Shift {
     start: 50,
     end: 500,
@@ -82,6 +114,7 @@ test "splices are dealt and placed as without spares, unless one would begin too
     splice_time: max(splice_ticks * 50, 25),
     margin: margin_ticks * 50,
     handover: 150,
+    meal: each(none, some(meal)),
   }
 
   var usual = Plan(reels_of(ticks.map(((tick, _)) => (none, tick * 50))), shift).entries

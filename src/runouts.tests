@@ -1,6 +1,6 @@
 import random
 import ./forecast { Percent, Supply }
-import ./planner { Plan, Splice }
+import ./planner { Break, Plan, Splice }
 
 // The line is counted at time 0, and makes a board every 20 seconds.
 const boards_per_hour = 180
@@ -94,6 +94,20 @@ fn expect_settled(plan: Plan, reels: [Reel], spares: [Spare]) {
   expect open.is_empty()
 }
 
+fn is_during_break(end: Int, shift: Shift) -> Bool {
+  shift.meal is some(meal) and max(end - shift.splice_time, meal.start) < min(end, meal.end)
+}
+
+// Checks that the break or a splice is in everyone's way, for each window between these times.
+fn expect_nobody_free(lists: [List<Splice>], from: Int, to: Int, shift: Shift) {
+  for end in from + shift.splice_time..=to {
+    expect is_during_break(end, shift)
+      or lists.all(
+        own => own.any(other => other.start < end and end - shift.splice_time < other.end)
+      )
+  }
+}
+
 // Checks each splice, and each runout that there was no time for, against all the other splices.
 fn expect_well_placed(plan: Plan) {
   shift = plan.shift
@@ -110,18 +124,23 @@ fn expect_well_placed(plan: Plan) {
       expect soonest <= splice.start and splice.end < runout and splice.end <= shift.end
       expect splice.end - splice.start == shift.splice_time
       expect own.count(other => other.start < splice.end and splice.start < other.end) == 1
+      expect not is_during_break(splice.end, shift)
 
       with_margin = runout - max(shift.margin, 1)
-      cant_be_sooner = splice.start == soonest or own.any(other => other.end == splice.start)
-      cant_be_later = splice.end == shift.end or own.any(other => other.start == splice.end)
+      wanted_end = with_margin.floor_div(60) * 60
+      next_start = own.map(other => Int(other.start)).filter(start => start >= splice.end).min()
+      usual_end = min(wanted_end, next_start else shift.end)
+      cant_be_sooner = splice.start == soonest
+        or splice.start == shift.meal?.end
+        or own.any(other => other.end == splice.start)
+      is_brought_forward = splice.end == shift.meal?.start and is_during_break(usual_end, shift)
       expect cant_be_sooner or splice.end <= with_margin
-      expect cant_be_later or splice.end >= with_margin / 60 * 60
-    } else if entry.reel.spare is not none {
-      for end in soonest + shift.splice_time..=min(runout - 1, shift.end) {
-        expect lists.all(
-          own => own.any(other => other.start < end and end - shift.splice_time < other.end)
-        )
+      expect is_brought_forward or splice.end >= usual_end
+      if shift.meal is some(meal) and wanted_end - shift.splice_time < meal.end <= splice.start {
+        expect_nobody_free(lists, soonest, meal.start, shift)
       }
+    } else if entry.reel.spare is not none {
+      expect_nobody_free(lists, soonest, min(runout - 1, shift.end), shift)
     }
   }
 }
@@ -140,7 +159,7 @@ test "on a crowded line, the spares and the splices follow the rules" {
     remaining: rng.below(25),
   })
 
-  shift = Shift {
+  usual = Shift {
     start: rng.below(3) * 25,
     end: 600,
     operators: rng.below(4),
@@ -149,7 +168,11 @@ test "on a crowded line, the spares and the splices follow the rules" {
     handover: rng.below(3) * 150,
   }
 
-  plan = Plan.with_spares(reels, spares, 0, boards_per_hour, shift)
-  expect_settled(plan, reels, spares)
-  expect_well_placed(plan)
+  meal_start = rng.below(65) * 10
+  meal = Break { start: meal_start, end: meal_start + 1 + rng.below(150) }
+  for shift in [usual, Shift { ..usual, meal }] {
+    plan = Plan.with_spares(reels, spares, 0, boards_per_hour, shift)
+    expect_settled(plan, reels, spares)
+    expect_well_placed(plan)
+  }
 }
