@@ -310,6 +310,53 @@ test "nothing is mailed if the spares are missing or bad" with scenarios {
   })
 }
 
+const break_options = "--break-start 2027-01-07T06:30 --break-end 2027-01-07T07:00"
+
+test "every letter's last opening line gives the break" with scenarios {
+  with_export(() => {
+    since = checkpoint()
+    expect send(break_options).exit_code == 0
+    for address in everyone {
+      [mail] = since.outgoing_calls("MAIL {address}") else panic("everyone gets one mail")
+      expect mail.body.lines()[2..4] == ["Break: 06:30:00 to 07:00:00", ""]
+    }
+
+    expect since.places_reached("06:27:00  06:30:00  A2    C1    06:40:00")
+      == [:log, :mail("lee@x.test"), :mail("ann@x.test")]
+  })
+}
+
+test "the break is read and shown in local time" with scenarios {
+  with_export(() => {
+    night = "--counted-at 2027-10-31T01:50 --start 2027-10-31T01:55 --shift-end 2027-10-31T06:00"
+    command = "TZ=CET-1CEST,M3.5.0,M10.5.0/3 line --dry-run --boards-per-hour 60 {night}"
+    expect run_command(
+      "{command} --break-start 2027-10-31T00:45Z --break-end 2027-10-31T03:00"
+    ).stdout.contains("\nBreak: 02:45:00 to 03:00:00 CET\n\n")
+    expect run_command("{command} --break-start 2027-10-31T02:45 --break-end 2027-10-31T03:00")
+      == refused(
+        "--break-start happens twice as the clocks go back, so add its offset, such as +01:00"
+      )
+  })
+}
+
+test "half a break, or one that doesn't end after it starts, is refused" with scenarios {
+  with_export(() => {
+    since = checkpoint()
+    start = "--break-start 2027-01-07T10:00:00"
+    expect send(start) == refused("a break needs a --break-end too")
+    expect send("--break-end 2027-01-07T10:30") == refused("a break needs a --break-start too")
+    for end in ["2027-01-07T10:00:00", "2027-01-07T09:59:59"] {
+      expect send("{start} --break-end {end}")
+        == refused("--break-end isn't after the break's start, Thu 7 Jan 2027 10:00:00 UTC")
+    }
+
+    expect send("{start} --break-end 10:30")
+      == refused("--break-end must be a date and a time, such as 2027-01-07T06:00")
+    expect since.outgoing_calls("MAIL").is_empty()
+  })
+}
+
 // A line whose plan starts at 06:00. Each file is given by its rows.
 data Line {
   slots: Text,

@@ -7,7 +7,7 @@ import zone { Zone }
 import ./forecast { BoardsPerHour, Time }
 import ./local_time
 import ./password
-import ./planner { Seconds, Shift }
+import ./planner { Break, Seconds, Shift }
 import ./relay { Encryption, Login, Relay }
 
 // Without --start, the crew gets this long to read their lists before the first splice.
@@ -23,6 +23,8 @@ pub data Options {
   counted_at: Text,  // when the remaining counts were true
   shift_end: Text,  // when the operators leave
   start: Text?,  // when the first splice may begin (default: in 2 to 3 minutes)
+  break_start: Text?,  // when the whole crew's break starts, to keep it free of splices
+  break_end: Text?,  // when the break ends (give both or neither)
   splice_time: SpliceTime = 3m,  // how long one splice takes, with the walk to it
   margin: Span = 5m,  // end each splice this long before its runout, if there's room
   handover: Span = 30m,  // also splice the reels that run out this soon after the shift
@@ -40,6 +42,8 @@ pub Options is cli.Cli {
   counted_at as "--counted-at TIME",
   shift_end as "--shift-end TIME",
   start as "--start TIME",
+  break_start as "--break-start TIME",
+  break_end as "--break-end TIME",
   splice_time as "--splice-time SPAN",
   margin as "--margin SPAN",
   handover as "--handover SPAN",
@@ -70,6 +74,21 @@ fn Options.start_time(self, now: Moment, local: Zone) -> Time {
   Time((now + notice).seconds().round_up(60))
 }
 
+fn Options.meal(self, local: Zone) -> Break? {
+  if @break_start is none and @break_end is none { return none }
+  start_text = @break_start else fail BadOption { message: "a break needs a --break-start too" }
+  end_text = @break_end else fail BadOption { message: "a break needs a --break-end too" }
+  start = read_time("--break-start", start_text, local)
+  end = read_time("--break-end", end_text, local)
+  if end <= start {
+    fail BadOption {
+      message: "--break-end isn't after the break's start, {local_time.in_full(start, local)}",
+    }
+  }
+
+  Break { start, end }
+}
+
 // Returns when the counts were taken, and the shift to plan.
 pub fn Options.timing(self, operators: Size, now: Moment, local: Zone) -> (Time, Shift) {
   claim if succeeds {
@@ -81,6 +100,17 @@ pub fn Options.timing(self, operators: Size, now: Moment, local: Zone) -> (Time,
       and shift.splice_time == @splice_time.seconds()
       and shift.margin == @margin.seconds()
       and shift.handover == @handover.seconds()
+  }
+
+  // There's a break just when either option is given, and it has the times of both.
+  claim if succeeds {
+    match result.1.meal {
+      some(meal) => @break_start is some(start)
+        and @break_end is some(end)
+        and meal.start == local_time.parse(start, local)
+        and meal.end == local_time.parse(end, local)
+      none => @break_start is none and @break_end is none
+    }
   }
 
   // A plan that's mailed doesn't start before it was made, though a slow relay can still be late.
@@ -113,6 +143,7 @@ pub fn Options.timing(self, operators: Size, now: Moment, local: Zone) -> (Time,
     splice_time: @splice_time.seconds(),
     margin: @margin.seconds(),
     handover: @handover.seconds(),
+    meal: @meal(local),
   }
 
   (counted_at, shift)

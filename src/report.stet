@@ -149,7 +149,7 @@ pub fn Report.for_lead(self) -> Letter {
   Letter {
     to: @crew.lead,
     subject: "{verdict}: splice plan from {@start()}",
-    opening,
+    opening: @with_break_line(opening),
     sections: [
       Section { title: "UNCOVERED", columns: @due_columns() + ["Why"], rows: uncovered },
       Section { title: "SPLICES", columns: @splice_columns() + ["Operator"], rows: splices },
@@ -167,12 +167,18 @@ pub fn Report.for_operator(self, operator: Size) -> Letter {
     .map(((reel, splice)) => @splice_cells(reel, splice))
 
   to = @crew.operators[operator]
+  opening = "{to.name}'s splices for {@period()}\nThis replaces any earlier list for that time."
   Letter {
     to,
     subject: "{splices.size.with_noun("splice")} for you from {@start()}",
-    opening: "{to.name}'s splices for {@period()}\nThis replaces any earlier list for that time.",
+    opening: @with_break_line(opening),
     sections: [Section { title: "SPLICES", columns: @splice_columns(), rows: splices }],
   }
+}
+
+fn Report.with_break_line(self, opening: Str) -> Text {
+  meal = @plan.shift.meal else return opening
+  "{opening}\nBreak: {@time(meal.start)} to {@time(meal.end)}"
 }
 
 // Returns the splices in the order that they begin.
