@@ -357,7 +357,7 @@ test "half a break, or one that doesn't end after it starts, is refused" with sc
   })
 }
 
-// A line whose plan starts at 06:00. Each file is given by its rows.
+// A line and how it's planned. Each file is given by its rows.
 data Line {
   slots: Text,
   job: Text,
@@ -365,6 +365,7 @@ data Line {
   rejects: Text = "RES,0\nCAP,0\nLED,0",
   operators: List<Text> = ["Ann", "Bo"],
   options: Text = "--boards-per-hour 60 --counted-at 2027-01-07T06:00:00 --spares line/spares.csv",
+  shift: Text = "--start 2027-01-07T06:00:00 --shift-end 2027-01-07T14:00:00",
 }
 
 fn Line.expect_plan(self, exit_code: u8, stdout: Str) {
@@ -375,8 +376,7 @@ fn Line.expect_plan(self, exit_code: u8, stdout: Str) {
     write_file("line/rejects.csv", "part,reject_percent\n{@rejects}\n")
     write_file("line/spares.csv", "reel,part,remaining\n{@spares}\n")
     write_file("line/crew.csv", "name,email,role\nLee,lee@x.test,lead\n{operators}")
-    shift = "--start 2027-01-07T06:00:00 --shift-end 2027-01-07T14:00:00"
-    expect run_command("line {@options} {shift} --dry-run") == CommandResult { exit_code, stdout }
+    expect run_command("line {@options} {@shift} --dry-run") == CommandResult { exit_code, stdout }
   })
 }
 
@@ -558,6 +558,156 @@ test "spares are only used if they're asked for" with scenarios {
     Slot  Part  Runs out
     F03   MCU   17:29:30
     F04   LED   not on this job
+
+    """)
+}
+
+const lunch = "--break-start 2027-01-07T10:00:00 --break-end 2027-01-07T10:30:00"
+
+// Each slot uses a part a minute, and is counted as the plan starts.
+fn lunch_line(slots: Str, start: Str = "09:00:00", end: Str = "2027-01-07T14:00:00") -> Line {
+  Line {
+    slots,
+    job: slots.lines().map(row => "{row.cut(',').0},1").join("\n"),
+    spares: "",
+    rejects: "RES,0\nCAP,0\nLED,0\nMCU,0\nFET,0",
+    options: "--boards-per-hour 60 {lunch}",
+    shift: "--counted-at 2027-01-07T{start} --start 2027-01-07T{start} --shift-end {end}",
+  }
+}
+
+test "a splice that would fall in the break ends as it starts" with scenarios {
+  line = lunch_line("F1,RES,40\nF2,CAP,80\nF3,LED,120\nF4,MCU,900")
+  line.expect_plan(0, """
+    Splice plan for Thu 7 Jan 2027 09:00:00 UTC to 14:00:00
+    Only the first runout of each slot is planned.
+    Break: 10:00:00 to 10:30:00
+
+    UNCOVERED: none
+
+    SPLICES: 3
+    From      To        Slot  Part  Runs out  Operator
+    09:32:00  09:35:00  F1    RES   09:40:00  Ann
+    09:57:00  10:00:00  F2    CAP   10:20:00  Bo
+    10:52:00  10:55:00  F3    LED   11:00:00  Ann
+
+    NO SPLICE THIS SHIFT: 1
+    Slot  Part  Runs out
+    F4    MCU   8 Jan 00:00:00
+
+    """)
+}
+
+test "a splice may touch either end of the break" with scenarios {
+  line = Line {
+    ..lunch_line("F1,RES,65\nF2,CAP,66\nF3,LED,97\nF4,MCU,98"),
+    operators: ["Ann", "Bo", "Cy", "Di"],
+  }
+
+  line.expect_plan(0, """
+    Splice plan for Thu 7 Jan 2027 09:00:00 UTC to 14:00:00
+    Only the first runout of each slot is planned.
+    Break: 10:00:00 to 10:30:00
+
+    UNCOVERED: none
+
+    SPLICES: 4
+    From      To        Slot  Part  Runs out  Operator
+    09:57:00  10:00:00  F1    RES   10:05:00  Ann
+    09:57:00  10:00:00  F2    CAP   10:06:00  Bo
+    09:57:00  10:00:00  F3    LED   10:37:00  Cy
+    10:30:00  10:33:00  F4    MCU   10:38:00  Di
+
+    NO SPLICE THIS SHIFT: none
+
+    """)
+}
+
+test "a plan that starts in the break waits for its end, with the usual reasons" with scenarios {
+  line = lunch_line("F1,RES,0\nF2,CAP,2\nF3,LED,15\nF4,MCU,23\nF5,FET,24", "10:10:00")
+  line.expect_plan(1, """
+    Splice plan for Thu 7 Jan 2027 10:10:00 UTC to 14:00:00
+    Only the first runout of each slot is planned.
+    Break: 10:00:00 to 10:30:00
+
+    UNCOVERED: 4
+    Slot  Part  Runs out  Why
+    F1    RES   10:10:00  already out
+    F2    CAP   10:12:00  too soon to splice
+    F3    LED   10:25:00  no operator is free in time
+    F4    MCU   10:33:00  no operator is free in time
+
+    SPLICES: 1
+    From      To        Slot  Part  Runs out  Operator
+    10:30:00  10:33:00  F5    FET   10:34:00  Ann
+
+    NO SPLICE THIS SHIFT: none
+
+    """)
+}
+
+test "the break puts off no later runout" with scenarios {
+  line = Line {
+    ..lunch_line("F1,RES,70", end: "2027-01-07T12:00:00"),
+    spares: "R1,RES,80\nR2,RES,200",
+    options: "--boards-per-hour 60 --spares line/spares.csv {lunch}",
+  }
+
+  line.expect_plan(0, """
+    Splice plan for Thu 7 Jan 2027 09:00:00 UTC to 12:00:00
+    Break: 10:00:00 to 10:30:00
+
+    UNCOVERED: none
+
+    SPLICES: 2
+    From      To        Slot  Part  Runs out  New reel  Operator
+    09:57:00  10:00:00  F1    RES   10:10:00  R1        Ann
+    11:22:00  11:25:00  F1    RES   11:30:00  R2        Bo
+
+    NO SPLICE THIS SHIFT: 1
+    Slot  Part  Runs out
+    F1    RES   14:50:00
+
+    """)
+}
+
+test "a break that's over is still shown" with scenarios {
+  line = Line { ..lunch_line("F1,RES,40", "11:00:00"), operators: ["Ann"] }
+  line.expect_plan(0, """
+    Splice plan for Thu 7 Jan 2027 11:00:00 UTC to 14:00:00
+    Only the first runout of each slot is planned.
+    Break: 10:00:00 to 10:30:00
+
+    UNCOVERED: none
+
+    SPLICES: 1
+    From      To        Slot  Part  Runs out  Operator
+    11:32:00  11:35:00  F1    RES   11:40:00  Ann
+
+    NO SPLICE THIS SHIFT: none
+
+    """)
+}
+
+test "a break may run past the end of a night shift" with scenarios {
+  line = Line {
+    ..lunch_line("F1,RES,500", "22:00:00", "2027-01-08T06:00:00"),
+    operators: ["Ann"],
+    options: "--boards-per-hour 60 --break-start 2027-01-08T05:45:00 --break-end 2027-01-08T06:15:00",
+  }
+
+  line.expect_plan(0, """
+    Splice plan for Thu 7 Jan 2027 22:00:00 UTC to 8 Jan 06:00:00
+    Only the first runout of each slot is planned.
+    Break: 8 Jan 05:45:00 to 8 Jan 06:15:00
+
+    UNCOVERED: none
+
+    SPLICES: 1
+    From            To              Slot  Part  Runs out        Operator
+    8 Jan 05:42:00  8 Jan 05:45:00  F1    RES   8 Jan 06:20:00  Ann
+
+    NO SPLICE THIS SHIFT: none
 
     """)
 }
