@@ -69,68 +69,81 @@ def runout(slot, added=0):
     return COUNTED_AT + timedelta(seconds=math.floor(boards * 3600 / Fraction(RATE)))
 
 
-uncovered, splices, not_due = plan()
+def check_first_runouts(*options):
+    uncovered, splices, not_due = plan(*options)
 
-reels = [row[:3] for row in uncovered] + [row[2:5] for row in splices] + not_due
-assert sorted(slot for slot, _, _ in reels) == sorted(slots)
-for slot, part, shown in reels:
-    assert part == slots[slot][0]
-    assert moment(shown) == runout(slot) if slots[slot][2] else shown == "not on this job"
+    reels = [row[:3] for row in uncovered] + [row[2:5] for row in splices] + not_due
+    assert sorted(slot for slot, _, _ in reels) == sorted(slots)
+    for slot, part, shown in reels:
+        assert part == slots[slot][0]
+        assert moment(shown) == runout(slot) if slots[slot][2] else shown == "not on this job"
 
-for slot, _, _ in not_due:
-    assert slots[slot][2] == 0 or runout(slot) > SHIFT_END + timedelta(minutes=30)
+    for slot, _, _ in not_due:
+        assert slots[slot][2] == 0 or runout(slot) > SHIFT_END + timedelta(minutes=30)
 
-free_at = {}
-for start, end, slot, _, _, operator in splices:
-    start, end = moment(start), moment(end)
-    assert start >= free_at.get(operator, START) and end == start + timedelta(minutes=3)
-    assert end < runout(slot) and end <= SHIFT_END
-    free_at[operator] = end
+    return splices
 
-# There's more work than the crew can do, so everyone is busy all shift.
-assert len(splices) == OPERATORS * 8 * 20
 
-# With spares, the runouts are settled again here. Only whether the crew had time is the program's.
 SPLICE_TIME, MARGIN = timedelta(minutes=3), timedelta(minutes=5)
 spares = {f"R{n}": (random.choice(parts), random.randrange(2000)) for n in range(SLOTS)}
 write("spares", "reel,part,remaining", (f"{r},{part},{n}" for r, (part, n) in spares.items()))
-uncovered, splices, not_due = plan("--spares", "spares.csv")
 
-stock = {part: [] for part in parts}
-for reel, (part, _) in spares.items():
-    stock[part].append(reel)
 
-spliced = {(row[2], moment(row[4])): row for row in splices}
-pending = [(runout(s), at, s, 0, START) for at, s in enumerate(slots) if slots[s][2]]
-heapq.heapify(pending)
-expected_uncovered, expected_not_due = [], []
-while pending:
-    time, at, slot, added, previous = heapq.heappop(pending)
-    if time > SHIFT_END + timedelta(minutes=30):
-        expected_not_due.append((slot, time))
-        continue
+# The runouts are settled again here. Only whether the crew had time is the program's.
+def check_with_spares(*options):
+    uncovered, splices, not_due = plan("--spares", "spares.csv", *options)
 
-    shelf, too_soon = stock[slots[slot][0]], time + SPLICE_TIME + MARGIN
-    reel = next((r for r in shelf if runout(slot, added + spares[r][1]) > too_soon), "none")
-    if reel != "none":
-        shelf.remove(reel)
-    if row := spliced.pop((slot, time), None):
-        assert row[5] == reel and moment(row[0]) >= previous and moment(row[1]) < time
-        added += spares[reel][1]
-        heapq.heappush(pending, (runout(slot, added), at, slot, added, time))
-    else:
-        expected_uncovered.append((slot, time, reel))
+    stock = {part: [] for part in parts}
+    for reel, (part, _) in spares.items():
+        stock[part].append(reel)
 
-assert not spliced
-assert [(row[0], moment(row[2]), row[3]) for row in uncovered] == expected_uncovered
-assert all((reel == "none") == (why == "no spare reel") for *_, reel, why in uncovered)
-assert [(slot, moment(shown)) for slot, _, shown in not_due if slots[slot][2]] == expected_not_due
-assert sorted(row[0] for row in uncovered + not_due) == sorted(slots)
+    spliced = {(row[2], moment(row[4])): row for row in splices}
+    pending = [(runout(s), at, s, 0, START) for at, s in enumerate(slots) if slots[s][2]]
+    heapq.heapify(pending)
+    expected_uncovered, expected_not_due = [], []
+    while pending:
+        time, at, slot, added, previous = heapq.heappop(pending)
+        if time > SHIFT_END + timedelta(minutes=30):
+            expected_not_due.append((slot, time))
+            continue
 
-free_at = {}
-for start, end, *_, operator in splices:
-    start, end = moment(start), moment(end)
-    assert start >= free_at.get(operator, START) and end == start + SPLICE_TIME <= SHIFT_END
-    free_at[operator] = end
+        shelf, too_soon = stock[slots[slot][0]], time + SPLICE_TIME + MARGIN
+        reel = next((r for r in shelf if runout(slot, added + spares[r][1]) > too_soon), "none")
+        if reel != "none":
+            shelf.remove(reel)
+        if row := spliced.pop((slot, time), None):
+            assert row[5] == reel and moment(row[0]) >= previous and moment(row[1]) < time
+            added += spares[reel][1]
+            heapq.heappush(pending, (runout(slot, added), at, slot, added, time))
+        else:
+            expected_uncovered.append((slot, time, reel))
 
-assert len(splices) == OPERATORS * 8 * 20
+    assert not spliced
+    assert [(row[0], moment(row[2]), row[3]) for row in uncovered] == expected_uncovered
+    assert all((reel == "none") == (why == "no spare reel") for *_, reel, why in uncovered)
+    on_job = [(slot, moment(shown)) for slot, _, shown in not_due if slots[slot][2]]
+    assert on_job == expected_not_due
+    assert sorted(row[0] for row in uncovered + not_due) == sorted(slots)
+
+    return splices
+
+
+def check_windows(splices, *working_times):
+    free_at = {}
+    for start, end, _, _, shown_runout, *_, operator in splices:
+        start, end = moment(start), moment(end)
+        assert start >= free_at.get(operator, START) and end == start + SPLICE_TIME
+        assert end < moment(shown_runout)
+        assert any(since <= start and end <= until for since, until in working_times)
+        free_at[operator] = end
+
+    # There's more work than the crew can do, so everyone is busy all shift.
+    rounds = sum((until - since) // SPLICE_TIME for since, until in working_times)
+    assert len(splices) == OPERATORS * rounds
+
+
+BREAK_START, BREAK_END = datetime(2027, 1, 7, 10, 1, 30), datetime(2027, 1, 7, 10, 32)
+with_break = ["--break-start", BREAK_START.isoformat(), "--break-end", BREAK_END.isoformat()]
+for check in check_first_runouts, check_with_spares:
+    check_windows(check(), (START, SHIFT_END))
+    check_windows(check(*with_break), (START, BREAK_START), (BREAK_END, SHIFT_END))
