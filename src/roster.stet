@@ -144,6 +144,18 @@ fn Booking.squeezed_into(self, list: [Booking], place: Size, shift: Shift) -> Bo
   booking
 }
 
+// Returns false if the booking fits nowhere in the list, even without a break. On a crowded line
+// that's most lists, and it's quicker to find than what each place would cost.
+fn may_fit(booking: Booking, list: [Booking], splice_time: Int) -> Bool {
+  var latest = booking.latest
+  for above in reverse list {
+    if max(booking.earliest, above.earliest + splice_time) <= latest { return true }
+    latest = min(booking.latest, above.latest - splice_time)
+  }
+
+  booking.earliest <= latest
+}
+
 // Takes in the next splice up the list.
 fn Below.add(edit self, booking: Booking, shift: Shift) {
   if shift.is_after_break(booking.earliest) {
@@ -193,6 +205,7 @@ fn Roster.best_opening(self, booking: Booking, wanted_start: Int) -> Opening? {
 
     operator = (@turn + waited) % @lists.size
     list = @lists[operator]
+    if not may_fit(booking, list, @shift.splice_time) { continue }
     var below = Below {}
     for place in reverse 0..list.size + 1 {
       invariant if best is some(opening) {
@@ -205,10 +218,6 @@ fn Roster.best_opening(self, booking: Booking, wanted_start: Int) -> Opening? {
       if place < list.size { below.add(list[place], @shift) }
       squeezed = booking.squeezed_into(list, place, @shift)
       if squeezed.earliest > squeezed.latest { continue }
-
-      // Those splices are more urgent, so it's no worse for this one to go past the break instead.
-      if best is not none and below.is_pushed_past_break(squeezed.earliest, @shift) { continue }
-
       found = Opening {
         operator,
         place,
@@ -218,6 +227,10 @@ fn Roster.best_opening(self, booking: Booking, wanted_start: Int) -> Opening? {
       }
 
       if best is some(other) and other.cost() <= found.cost() { continue }
+
+      // The splices below are more urgent, so it's no worse for this one to follow the break
+      // instead.
+      if best is not none and below.is_pushed_past_break(squeezed.earliest, @shift) { continue }
       best = found
       if found.cost() == (false, 0) { return best }
     }
