@@ -58,6 +58,7 @@ pub type Plan {
   pub readonly uses_spares: Bool,
 }
   claim every entry in @entries { is_in_time(entry, @shift) }
+  claim every entry in @entries { leaves_break_free(entry, @shift) }
   claim is_in_runout_order(@entries)
   claim @uses_spares or has_no_overlap(@entries)
   claim @uses_spares or every at in 0..@entries.size { is_excused(@entries, at, @shift) }
@@ -70,6 +71,18 @@ pub spec fn is_early_enough(end: Int, reel: Reel, shift: Shift) -> Bool {
   reel.runout is some(runout) and end < runout and end <= shift.end
 }
 
+// Whether a splice that starts at this time is over when the break starts, or waits for its end.
+pub spec fn avoids_break(start: Int, shift: Shift) -> Bool {
+  if shift.meal is some(meal) { start + shift.splice_time <= meal.start or start >= meal.end }
+}
+
+// Whether nobody is at work on this entry for any second of the break.
+spec fn leaves_break_free(entry: Entry, shift: Shift) -> Bool {
+  if entry.outcome is :splice(splice) and shift.meal is some(meal) {
+    every second in meal.start..meal.end { not (splice.start <= second < splice.end) }
+  }
+}
+
 // Whether the reel is safe, or else is listed as uncovered.
 pub spec fn is_in_time(entry: Entry, shift: Shift) -> Bool {
   is_due = entry.reel.runout is some(runout) and runout <= shift.end + shift.handover
@@ -79,6 +92,7 @@ pub spec fn is_in_time(entry: Entry, shift: Shift) -> Bool {
       and splice.start >= shift.start
       and splice.end == splice.start + shift.splice_time
       and is_early_enough(splice.end, entry.reel, shift)
+      and avoids_break(splice.start, shift)
     :uncovered => is_due
     :not_due => not is_due
   }
@@ -106,12 +120,46 @@ spec fn splice_count(entries: [Entry]) -> Int {
   entries.count(entry => entry.outcome is :splice(_))
 }
 
+// The soonest that one operator can finish this many splices. Those that don't fit in before the
+// break come after it.
+spec fn time_after(rounds: Int, shift: Shift) -> Int {
+  opaque
+  if shift.meal is some(meal) and shift.start < meal.end {
+    ahead = max(meal.start - shift.start, 0) / shift.splice_time
+    if rounds > ahead { return meal.end + (rounds - ahead) * shift.splice_time }
+  }
+
+  shift.start + rounds * shift.splice_time
+}
+
+proof fn rounds_follow_on(done: Int, shift: Shift) {
+  require done >= 0
+  claim time_after(0, shift) == shift.start
+  claim time_after(done + 1, shift) - shift.splice_time
+    == first_clear_start(time_after(done, shift), shift)
+  claim every rounds: Int {
+    if rounds > done { time_after(rounds, shift) >= time_after(done + 1, shift) }
+  }
+}
+
+pub spec fn first_clear_start(start: Int, shift: Shift) -> Int {
+  if shift.meal is some(meal) and not avoids_break(start, shift) { meal.end } else { start }
+}
+
+pub spec fn last_clear_start(start: Int, shift: Shift) -> Int {
+  if shift.meal is some(meal) and not avoids_break(start, shift) {
+    meal.start - shift.splice_time
+  } else {
+    start
+  }
+}
+
 // If this entry is uncovered, the ones before it already have as many splices as the whole crew
 // could do in time for it.
 spec fn is_excused(entries: [Entry], at: Int, shift: Shift) -> Bool {
   if entries.get(at) is some(entry) and entry.outcome is :uncovered {
     every rounds: Int {
-      if is_early_enough(shift.start + rounds * shift.splice_time, entry.reel, shift) {
+      if is_early_enough(time_after(rounds, shift), entry.reel, shift) {
         splice_count(entries[..at]) >= rounds * shift.operators
       }
     }
@@ -128,7 +176,7 @@ spec fn is_dealt_in_turn(entries: [Entry], at: Int, shift: Shift) -> Bool {
 spec fn is_soonest(entries: [Entry], at: Int, shift: Shift) -> Bool {
   if entries.get(at) is some(entry) and entry.outcome is :splice(splice) {
     every rounds: Int {
-      if shift.start + rounds * shift.splice_time < splice.end {
+      if time_after(rounds, shift) < splice.end {
         splice_count(entries[..at]) >= rounds * shift.operators
       }
     }
@@ -146,12 +194,35 @@ pub spec fn is_called_away(operator: Int, time: Int, entries: [Entry], shift: Sh
   }
 }
 
+// Whether the splice ends just as the break starts, and would otherwise fall in it: the first
+// window after the break is too late for its whole minute, the shift, or its operator's next
+// splice.
+pub spec fn makes_way_for_break(
+  splice: Splice,
+  reel: Reel,
+  entries: [Entry],
+  shift: Shift,
+) -> Bool {
+  meal = shift.meal else return false
+  first_end = meal.end + shift.splice_time
+  splice.end == meal.start
+    and (not keeps_margin((first_end + 59) / 60 * 60, reel, shift)
+      or shift.end < first_end
+      or any entry in entries {
+        entry.outcome is :splice(next)
+          and next.operator == splice.operator
+          and splice.end <= next.start < first_end
+      })
+}
+
 // A splice keeps its margin, unless the more urgent reels leave the crew no time to do it sooner.
-// It waits for the last whole minute that keeps the margin, unless its operator is called away.
+// It waits for the last whole minute that keeps the margin, unless its operator is called away or
+// it would fall in the break.
 spec fn is_well_placed(entries: [Entry], at: Int, shift: Shift) -> Bool {
   if entries.get(at) is some(entry) and entry.outcome is :splice(splice) {
     cant_be_sooner = is_soonest(entries, at, shift)
     cant_be_later = is_called_away(splice.operator, splice.end, entries[at + 1..], shift)
+      or makes_way_for_break(splice, entry.reel, entries[at + 1..], shift)
     next_minute = splice.end - splice.end % 60 + 60
 
     (cant_be_sooner or keeps_margin(splice.end, entry.reel, shift))
@@ -204,10 +275,12 @@ fn assign(reels: [Reel], shift: Shift) -> List<Entry> {
   claim every at in 0..result.size { is_soonest(result, at, shift) }
 
   spec var rounds_done = 0
+  proof rounds_follow_on(0, shift)
   var entries = List<Entry>(), round_start = shift.put_off(shift.start), operator: Size = 0
   for reel in reels {
     invariant round_start >= shift.start and (operator < shift.operators or operator == 0)
-    invariant round_start == shift.start + rounds_done * shift.splice_time
+    invariant rounds_done >= 0 and avoids_break(round_start, shift)
+    invariant round_start + shift.splice_time == time_after(rounds_done + 1, shift)
     invariant splice_count(entries) == rounds_done * shift.operators + operator
     invariant every entry in entries {
       if entry.outcome is :splice(splice) {
@@ -215,6 +288,8 @@ fn assign(reels: [Reel], shift: Shift) -> List<Entry> {
       }
     }
 
+    proof rounds_follow_on(rounds_done, shift)
+    proof rounds_follow_on(rounds_done + 1, shift)
     round_end = round_start + shift.splice_time
     outcome: Outcome = match shift.deadline(reel) {
       none => :not_due

@@ -3,7 +3,8 @@ part proofs/roster
 
 import ./forecast { last_time }
 import ./planner {
-  Entry, Outcome, Reel, Shift, Splice, is_called_away, is_early_enough, is_in_time, keeps_margin,
+  Entry, Outcome, Reel, Shift, Splice, avoids_break, first_clear_start, is_called_away,
+  is_early_enough, is_in_time, keeps_margin, last_clear_start, makes_way_for_break,
 }
 
 // A splice in one operator's list. The times are for its start, and `earliest` and `latest` both
@@ -72,10 +73,11 @@ spec fn is_never_double_booked(entries: [Entry]) -> Bool {
 }
 
 // Whether a splice waits for the last whole minute that keeps its margin, or its operator is called
-// away.
+// away, or it would fall in the break.
 spec fn is_postponed(entry: Entry, entries: [Entry], shift: Shift) -> Bool {
   if entry.outcome is :splice(splice) {
     is_called_away(splice.operator, splice.end, entries, shift)
+      or makes_way_for_break(splice, entry.reel, entries, shift)
       or not keeps_margin(splice.end - splice.end % 60 + 60, entry.reel, shift)
   }
 }
@@ -88,6 +90,7 @@ spec fn may_start(start: Int, reel: Reel, shift: Shift) -> Bool {
   start >= shift.start
     and start >= (reel.feeds_from else 0)
     and is_early_enough(start + shift.splice_time, reel, shift)
+    and avoids_break(start, shift)
 }
 
 // Whether every operator is busy for some of every window that the reel could be spliced in.
@@ -146,11 +149,22 @@ fn Booking.squeezed_into(self, list: [Booking], place: Size, shift: Shift) -> Bo
 
 // Returns false if the booking fits nowhere in the list, even without a break. On a crowded line
 // that's most lists, and it's quicker to find than what each place would cost.
-fn may_fit(booking: Booking, list: [Booking], splice_time: Int) -> Bool {
+fn may_fit(booking: Booking, list: [Booking], shift: Shift) -> Bool {
+  claim result or fits_nowhere(booking, list, shift)
+
   var latest = booking.latest
-  for above in reverse list {
-    if max(booking.earliest, above.earliest + splice_time) <= latest { return true }
-    latest = min(booking.latest, above.latest - splice_time)
+  for at, above in reverse list {
+    invariant latest
+      == if at < list.size {
+        min(booking.latest, list[at].latest - shift.splice_time)
+      } else {
+        booking.latest
+      }
+
+    invariant every tried in at + 1..list.size + 1 { not fits(booking, list, tried, shift) }
+
+    if max(booking.earliest, above.earliest + shift.splice_time) <= latest { return true }
+    latest = min(booking.latest, above.latest - shift.splice_time)
   }
 
   booking.earliest <= latest
@@ -185,34 +199,34 @@ fn Opening.cost(self) -> (Bool, Int) { (@is_put_off, @lost_margin) }
 fn Roster.best_opening(self, booking: Booking, wanted_start: Int) -> Opening? {
   claim if result is some(opening) {
     opening.operator < @lists.size
-      and fits(booking, @lists[opening.operator], opening.place, @shift.splice_time)
+      and fits(booking, @lists[opening.operator], opening.place, @shift)
   } else {
-    every list in @lists { fits_nowhere(booking, list, @shift.splice_time) }
+    every list in @lists { fits_nowhere(booking, list, @shift) }
   }
 
   var best: Opening? = none
   for waited in 0..@lists.size {
     invariant if best is some(opening) {
       opening.operator < @lists.size
-        and fits(booking, @lists[opening.operator], opening.place, @shift.splice_time)
+        and fits(booking, @lists[opening.operator], opening.place, @shift)
     } else {
       every other, list in @lists {
         if (if other >= @turn { other - @turn } else { other - @turn + @lists.size }) < waited {
-          fits_nowhere(booking, list, @shift.splice_time)
+          fits_nowhere(booking, list, @shift)
         }
       }
     }
 
     operator = (@turn + waited) % @lists.size
     list = @lists[operator]
-    if not may_fit(booking, list, @shift.splice_time) { continue }
+    if not may_fit(booking, list, @shift) { continue }
     var below = Below {}
     for place in reverse 0..list.size + 1 {
       invariant if best is some(opening) {
         opening.operator < @lists.size
-          and fits(booking, @lists[opening.operator], opening.place, @shift.splice_time)
+          and fits(booking, @lists[opening.operator], opening.place, @shift)
       } else {
-        every tried in place..list.size + 1 { not fits(booking, list, tried, @shift.splice_time) }
+        every tried in place..list.size + 1 { not fits(booking, list, tried, @shift) }
       }
 
       if place < list.size { below.add(list[place], @shift) }
@@ -241,8 +255,9 @@ fn Roster.best_opening(self, booking: Booking, wanted_start: Int) -> Opening? {
 
 // Inserts the booking, and takes the time that it needs from those below and above it.
 fn insert(edit list: List<Booking>, place: Size, booking: Booking, shift: Shift) {
-  proved require is_workable(list, shift) and fits(booking, list, place, shift.splice_time)
-  proved require booking.latest >= min(booking.with_margin, shift.end - shift.splice_time)
+  proved require is_workable(list, shift) and fits(booking, list, place, shift)
+  proved require avoids_break(booking.earliest, shift) and avoids_break(booking.latest, shift)
+  proved require leaves_room(booking, shift.end, shift)
   proved require booking.latest + shift.splice_time <= shift.end
   claim is_workable(list, shift)
   claim is_inserted(list, old list, place, booking)
@@ -254,6 +269,7 @@ fn insert(edit list: List<Booking>, place: Size, booking: Booking, shift: Shift)
       if place < i < at {
         list[i] == Booking { ..inserted[i], earliest: list[i].earliest }
           and list[i].earliest >= inserted[i].earliest
+          and avoids_break(list[i].earliest, shift)
           and list[i].earliest <= list[i].latest
       } else {
         list[i] == inserted[i]
@@ -274,7 +290,10 @@ fn insert(edit list: List<Booking>, place: Size, booking: Booking, shift: Shift)
       if at <= i < place {
         list[i] == Booking { ..delayed[i], latest: list[i].latest }
           and list[i].earliest <= list[i].latest
-          and list[i].latest == min(delayed[i].latest, list[i + 1].latest - shift.splice_time)
+          and list[i].latest == min(
+            delayed[i].latest,
+            last_clear_start(list[i + 1].latest - shift.splice_time, shift),
+          )
       } else {
         list[i] == delayed[i]
       }

@@ -1,18 +1,26 @@
 // What roster.stet's proofs say about an operator's list.
 part of roster
 
+// Whether `latest` is no earlier than the splice's margin, the break and what comes next make it.
+spec fn leaves_room(booking: Booking, next_start: Int, shift: Shift) -> Bool {
+  booking.latest
+    >= last_clear_start(min(booking.with_margin, next_start - shift.splice_time), shift)
+}
+
 // Whether each splice has a start that leaves time for the others, and `latest` is no earlier than
 // the splices below make it.
 spec fn is_workable(list: [Booking], shift: Shift) -> Bool {
   every at, booking in list {
     booking.earliest <= booking.latest
+      and avoids_break(booking.earliest, shift)
+      and avoids_break(booking.latest, shift)
       and if at + 1 < list.size {
         next = list[at + 1]
         booking.earliest + shift.splice_time <= next.earliest
           and booking.latest + shift.splice_time <= next.latest
-          and booking.latest >= min(booking.with_margin, next.latest - shift.splice_time)
+          and leaves_room(booking, next.latest, shift)
       } else {
-        booking.latest >= min(booking.with_margin, shift.end - shift.splice_time)
+        leaves_room(booking, shift.end, shift)
       }
   } and every booking in list { booking.latest + shift.splice_time <= shift.end }
 }
@@ -45,20 +53,21 @@ spec fn is_list_of(operator: Int, list: [Booking], entries: [Entry], shift: Shif
     }
 }
 
-spec fn fits(booking: Booking, list: [Booking], place: Int, splice_time: Int) -> Bool {
+spec fn fits(booking: Booking, list: [Booking], place: Int, shift: Shift) -> Bool {
   if not (0 <= place <= list.size) { return false }
   earliest = if place > 0 {
-    max(booking.earliest, list[place - 1].earliest + splice_time)
+    max(booking.earliest, first_clear_start(list[place - 1].earliest + shift.splice_time, shift))
   } else {
     booking.earliest
   }
 
   earliest <= booking.latest
-    and (place == list.size or earliest + splice_time <= list[place].latest)
+    and (place == list.size
+      or earliest <= last_clear_start(list[place].latest - shift.splice_time, shift))
 }
 
-spec fn fits_nowhere(booking: Booking, list: [Booking], splice_time: Int) -> Bool {
-  every place in 0..list.size + 1 { not fits(booking, list, place, splice_time) }
+spec fn fits_nowhere(booking: Booking, list: [Booking], shift: Shift) -> Bool {
+  every place in 0..list.size + 1 { not fits(booking, list, place, shift) }
 }
 
 // Whether this splice would overlap one that starts at `start`, wherever it's placed.
@@ -128,7 +137,7 @@ proof fn inserting_makes_no_room(
 }
 
 proof fn no_fit_is_no_room(booking: Booking, list: [Booking], reel: Reel, shift: Shift) {
-  require fits_nowhere(booking, list, shift.splice_time)
+  require fits_nowhere(booking, list, shift)
   require every start: Int {
     if may_start(start, reel, shift) { booking.earliest <= start <= booking.latest }
   }
@@ -141,7 +150,7 @@ proof fn no_fit_is_no_room(booking: Booking, list: [Booking], reel: Reel, shift:
     }
   } by {
     place = list.find_where(other => start < other.earliest + shift.splice_time) else list.size
-    prove not fits(booking, list, place, shift.splice_time)
+    prove not fits(booking, list, place, shift)
     prove place < list.size and is_in_the_way(list[place], start, shift.splice_time)
   }
 }
@@ -163,9 +172,14 @@ spec fn is_placed(at: Int, list: [Booking], entries: [Entry], shift: Shift) -> B
     and entry.outcome is :splice(splice)
     and booking.earliest <= splice.start <= booking.latest
     and splice.end == splice.start + shift.splice_time
+    and avoids_break(splice.start, shift)
     and (every later in at + 1..list.size { splice.end <= start_at(later, list, entries, shift) })
     and (splice.end == start_at(at + 1, list, entries, shift)
-      or not keeps_margin(splice.end - splice.end % 60 + 60, entry.reel, shift))
+      or not keeps_margin(splice.end - splice.end % 60 + 60, entry.reel, shift)
+      or (shift.meal is some(meal)
+        and splice.end == meal.start
+        and (start_at(at + 1, list, entries, shift) < meal.end + shift.splice_time
+          or not keeps_margin((meal.end + shift.splice_time + 59) / 60 * 60, entry.reel, shift))))
 }
 
 spec fn is_all_placed(list: [Booking], entries: [Entry], shift: Shift) -> Bool {
