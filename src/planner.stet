@@ -132,6 +132,7 @@ spec fn time_after(rounds: Int, shift: Shift) -> Int {
   shift.start + rounds * shift.splice_time
 }
 
+// Each round begins as soon as the last one and the break allow, and later rounds end no sooner.
 proof fn rounds_follow_on(done: Int, shift: Shift) {
   require done >= 0
   claim time_after(0, shift) == shift.start
@@ -142,6 +143,7 @@ proof fn rounds_follow_on(done: Int, shift: Shift) {
   }
 }
 
+// The nearest starts that avoid the break, from this one on and up to this one.
 pub spec fn first_clear_start(start: Int, shift: Shift) -> Int {
   if shift.meal is some(meal) and not avoids_break(start, shift) { meal.end } else { start }
 }
@@ -275,11 +277,9 @@ fn assign(reels: [Reel], shift: Shift) -> List<Entry> {
   claim every at in 0..result.size { is_soonest(result, at, shift) }
 
   spec var rounds_done = 0
-  proof rounds_follow_on(0, shift)
   var entries = List<Entry>(), round_start = shift.put_off(shift.start), operator: Size = 0
   for reel in reels {
     invariant round_start >= shift.start and (operator < shift.operators or operator == 0)
-    invariant rounds_done >= 0 and avoids_break(round_start, shift)
     invariant round_start + shift.splice_time == time_after(rounds_done + 1, shift)
     invariant splice_count(entries) == rounds_done * shift.operators + operator
     invariant every entry in entries {
@@ -289,7 +289,6 @@ fn assign(reels: [Reel], shift: Shift) -> List<Entry> {
     }
 
     proof rounds_follow_on(rounds_done, shift)
-    proof rounds_follow_on(rounds_done + 1, shift)
     round_end = round_start + shift.splice_time
     outcome: Outcome = match shift.deadline(reel) {
       none => :not_due

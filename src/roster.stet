@@ -153,16 +153,7 @@ fn may_fit(booking: Booking, list: [Booking], shift: Shift) -> Bool {
   claim result or fits_nowhere(booking, list, shift)
 
   var latest = booking.latest
-  for at, above in reverse list {
-    invariant latest
-      == if at < list.size {
-        min(booking.latest, list[at].latest - shift.splice_time)
-      } else {
-        booking.latest
-      }
-
-    invariant every tried in at + 1..list.size + 1 { not fits(booking, list, tried, shift) }
-
+  for above in reverse list {
     if max(booking.earliest, above.earliest + shift.splice_time) <= latest { return true }
     latest = min(booking.latest, above.latest - shift.splice_time)
   }

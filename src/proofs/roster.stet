@@ -212,6 +212,7 @@ proof fn placed_splice_is_sound(
   claim is_postponed(entries[index], entries, shift)
 }
 
+// A booking that was in the way while it was pencilled in is still in the way once it has its time.
 proof fn no_room_is_busy(
   operator: Int,
   start: Int,
