@@ -1,7 +1,10 @@
 # Notes
 
 ## Open questions
-None.
+- **With `--spares`, may bringing a splice forward cost a more urgent one some margin?** It does as
+  built, since the ticket only lets a splice follow the break where it can't be brought forward. It
+  takes a splice that has to wait for its slot's previous runout, and no other room before the
+  break. The more urgent reel is still covered.
 
 ## Rules that must always hold
 1. A forecast runout, first or later, is never later than the time when the remaining count, less

@@ -66,7 +66,20 @@ and the operators' mails then say which reel to fetch:
 - A slot is followed until a runout isn't due or is uncovered, so it may have splices and then be
   uncovered.
 
+### Keeping the break free
+To keep splices out of the crew's meal break, with or without `--spares`, give both of its times:
+
+    --break-start 2027-01-07T10:00 --break-end 2027-01-07T10:30
+
+- A splice may end just as the break starts, or begin just as it ends. One that would fall in the
+  break is brought forward. Failing that, it goes as soon after the break as it can, even with less
+  margin, or else its reel is uncovered.
+- The line runs on through the break, so no forecast is put off.
+- Every letter's opening ends with `Break: 10:00:00 to 10:30:00`, even if the break is outside the
+  plan.
+
 ### Limits
+- There's one break, for the whole crew. A second break, or staggered ones, can't be planned.
 - A slot that job.csv leaves out is taken to be idle, so a file that was cut short can hide a runout.
 - The line is taken to start at `--counted-at`. If it was running sooner on those counts, every
   forecast is that much too late.
@@ -93,11 +106,17 @@ Stet's libraries.
 
 **The forecast and the plan**
 - A forecast is the time when the last whole board that the reel can build, less its expected
-  rejects, is finished, rounded down to the second. It's never later.
-- The plan is for the times and spans that the options give.
-- No operator has two windows that overlap.
+  rejects, is finished, rounded down to the second. It's never later, even with a break.
+- The plan is for the times and spans that the options give, including the break's. There's no plan
+  if only one of its options is given, or it doesn't end after it starts.
+- No operator has two windows that overlap, and no window has a second of the break in it.
 - Every splice gets its full time within the shift, and ends before its reel's forecast runout.
   Every other reel that's due is marked uncovered.
+- A splice ends no earlier than the last whole minute that keeps its margin, unless it ends just as
+  its operator's next splice begins or the shift ends. Or else it would fall in the break, and ends
+  just as that starts.
+
+Below, time in the break doesn't count as time that the crew has.
 
 **Without `--spares`**
 - Every reel appears exactly once, and the operators take the splices in turn.
@@ -105,8 +124,6 @@ Stet's libraries.
   shift ends, all on reels that run out no later.
 - A splice keeps its margin, unless the crew already has as many splices as could end any sooner,
   all on reels that run out no later.
-- A splice ends no earlier than the last whole minute that keeps its margin, unless it ends just as
-  its operator's next splice begins or the shift ends.
 
 **With `--spares`**
 - Each slot's runouts appear once each, earliest first. All but the last have a splice and a spare,
@@ -117,8 +134,6 @@ Stet's libraries.
   part.
 - No splice begins before its slot's previous runout.
 - A runout that has a spare is only uncovered if the plan leaves no operator free for it.
-- A splice ends no earlier than the last whole minute that keeps its margin, unless it ends just as
-  its operator's next splice begins or the shift ends.
 
 **The mail**
 - The lead's letter has one row for each of the plan's reels, in the right section, with the plan's
@@ -142,13 +157,16 @@ cells and the calls to the SMTP client. So these are only tested:
 - Refusing a blank name, or a spare with a blank part.
 - Refusing a file in which stray quotes have joined several rows into one.
 - Reading the command line, reading a time, and writing one in the local zone.
-- Laying out a letter's cells as text, its opening lines, and the reason beside an uncovered reel.
+- Laying out a letter's cells as text, its opening lines (the break's too), and the reason beside an
+  uncovered reel.
 - That a tie goes by slots.csv's order.
 - Without `--spares`, that no other schedule covers more reels, and that the plan keeps every margin
   if any schedule could. With it, neither is promised (see NOTES.md).
 - With `--spares`, that a runout takes the first spare that's big enough, and has `no spare reel`
   only if there's none. Also that splices are dealt and placed as without it unless one would begin
   too early, and that one only loses margin if it can't begin sooner in its operator's list.
+- With `--spares`, that a splice which would fall in the break only follows it if the plan leaves no
+  operator free for it beforehand.
 - What goes over the connection, which certificates are trusted, telling apart a mail that wasn't
   sent, one that may have been and an unusable relay, and keeping a relay's echo of the password out
   of the output.
