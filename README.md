@@ -107,23 +107,19 @@ Stet's libraries.
 **The forecast and the plan**
 - A forecast is the time when the last whole board that the reel can build, less its expected
   rejects, is finished, rounded down to the second. It's never later, even with a break.
-- The plan is for the times and spans that the options give, including the break's. There's no plan
-  if only one of its options is given, or it doesn't end after it starts.
+- The plan uses the times and spans that the options give. A break is refused unless it has both of
+  its times, and ends after it starts.
 - No operator has two windows that overlap, and no window has a second of the break in it.
 - Every splice gets its full time within the shift, and ends before its reel's forecast runout.
   Every other reel that's due is marked uncovered.
-- A splice ends no earlier than the last whole minute that keeps its margin, unless it ends just as
-  its operator's next splice begins or the shift ends. Or else it would fall in the break, and ends
-  just as that starts.
-
-Below, time in the break doesn't count as time that the crew has.
+- A splice ends no earlier than the last whole minute that keeps its margin, unless it has to make
+  way for its operator's next splice, the shift's end or the break. Then it ends just as that comes.
 
 **Without `--spares`**
-- Every reel appears exactly once, and the operators take the splices in turn.
-- A reel is only uncovered if the crew already has as many splices as fit before it runs out or the
-  shift ends, all on reels that run out no later.
-- A splice keeps its margin, unless the crew already has as many splices as could end any sooner,
-  all on reels that run out no later.
+- Every slot appears exactly once, and the operators take the splices in turn.
+- A reel is only uncovered if reels that run out no later need every window that would be in time
+  for it, within the shift and outside the break.
+- A splice only loses margin if reels that run out no later need every earlier window.
 
 **With `--spares`**
 - Each slot's runouts appear once each, earliest first. All but the last have a splice and a spare,
@@ -133,7 +129,8 @@ Below, time in the break doesn't count as time that the crew has.
 - Every spare that's named is from the file, and none is given out twice or to a slot of another
   part.
 - No splice begins before its slot's previous runout.
-- A runout that has a spare is only uncovered if the plan leaves no operator free for it.
+- A runout that has a spare is only uncovered if the printed plan leaves no operator free for it
+  outside the break. A different plan might still cover it.
 
 **The mail**
 - The lead's letter has one row for each of the plan's reels, in the right section, with the plan's
@@ -143,12 +140,12 @@ Below, time in the break doesn't count as time that the crew has.
 - Each letter gets one try, with its own person as the only recipient. One is only left out if it
   can't be written as a mail, or an earlier try found the relay unusable.
 - The plan that's printed is the lead's letter.
-- Each person's mail is reported, and is only called mailed if the relay accepted it.
+- Each person's mail gets a result, which is only "mailed" if the relay accepted it.
 - A run exits with 0 or 1 only if the plan was printed and, unless it's a dry run, every mail was
   accepted. It's then 0 just when no reel is uncovered.
-- A dry run, or one that refuses its input, mails nothing. Nothing else uses the network.
-- The password is only sent after a TLS handshake with the relay has succeeded. The compiler keeps
-  it sealed in one small module, which only hands it to the SMTP client.
+- A dry run, or one that refuses its input, mails nothing. Only mailing uses the network.
+- The password is only sent after a TLS handshake with the relay has succeeded. It's sealed, so only
+  one small module can read it. That this module never prints or logs it is only tested.
 
 **Where the proofs stop.** They begin at rows and options that have been read, and end at a letter's
 cells and the calls to the SMTP client. So these are only tested:
@@ -162,15 +159,17 @@ cells and the calls to the SMTP client. So these are only tested:
 - That a tie goes by slots.csv's order.
 - Without `--spares`, that no other schedule covers more reels, and that the plan keeps every margin
   if any schedule could. With it, neither is promised (see NOTES.md).
-- With `--spares`, that a runout takes the first spare that's big enough, and has `no spare reel`
-  only if there's none. Also that splices are dealt and placed as without it unless one would begin
-  too early, and that one only loses margin if it can't begin sooner in its operator's list.
-- With `--spares`, that a splice which would fall in the break only follows it if the plan leaves no
-  operator free for it beforehand.
+- With `--spares`:
+  - That a runout takes the first spare that's big enough, and has `no spare reel` only if there's
+    none.
+  - That a splice keeps any margin at all. The tests let it lose margin only if it has to wait for
+    the plan's start, its slot's previous runout, its operator's previous splice or the break's end.
+  - That splices are dealt and placed as without the option, unless one would begin too early.
+  - That a splice which would fall in the break is brought forward if an operator is free for it.
 - What goes over the connection, which certificates are trusted, telling apart a mail that wasn't
   sent, one that may have been and an unusable relay, and keeping a relay's echo of the password out
   of the output.
-- The lines on standard error, and `main` itself, which passes on the exit code, or gives 2 for a
-  refusal.
+- Writing each mail's result and any refusal to standard error.
+- `main` itself, which passes on the exit code, or gives 2 for a refusal.
 
 A few indexes and ranges, such as that of an operator in the crew, are checked at run time.
