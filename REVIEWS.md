@@ -50,3 +50,59 @@ its own part, and its spares are given in the file's order.
      board is begun at 10:15.
    - `--counted-at` may be in the future, which makes every forecast late if the line is running.
    - Lists that a slow relay took 5 seconds after the plan's start were reported as mailed.
+
+## 2027-01-07: a second look, where the first didn't (5a3555b)
+**One bug found.** Its cases are written as those above are, and use `--spares`.
+
+### Bug: a splice isn't put where the least margin is lost, which can leave a reel uncovered
+NOTES.md says that where the usual dealing would begin a splice too early, "a splice goes where the
+least margin is lost". Here one loses margin although its operator is idle at a time that costs no
+splice any. F1 and F2 each have 51 parts, and spares of 9 and 900. F3 has 48, and spares of 16 and
+900.
+
+1. **A reel runs dry in the break.** Add F4, with 57 parts and spares of 12 and 900.
+   - Right: F3's splice for 10:04 is at 09:48, where it keeps its margin and costs the others none.
+     That leaves 09:57 for F4's 10:09 runout, so all are covered. Nothing has to be dealt again.
+   - Seen: F3's is at 09:57, with 4 minutes of margin. F4's 10:09 runout is uncovered, with
+     `no operator is free in time`, and the run exits with 1. With a smaller spare for F3, of 14
+     parts, the program prints the right order and exits with 0.
+2. **Margin is lost for nothing.** Take just the three slots, with no break.
+   - Right: F3's splice for 10:04 is at 09:48, as the operator is idle from 09:46 to 09:51.
+   - Seen: it's at 09:57, with 4 minutes of margin. Add an F4 with 51 parts and spares of 10 and 900,
+     and it's at 10:00, with 1 minute, though the operator is still idle from 09:46 to 09:51.
+3. **A splice is brought further forward than it need be.** This has other counts. F1 and F2 each
+   have 54 parts and spares of 9 and 900, F3 has 47 and spares of 9 and 900, and F4 has 70 and a
+   spare of 900.
+   - Right: F4's splice is at 09:51. That costs no margin, NOTES.md puts it as far down the list as
+     it can go, and TICKET.md has it "end as near the break's start as it can".
+   - Seen: it's at 09:45, and the operator is idle from 09:51 to 09:54.
+
+This isn't 1 or 3 of the first review, or NOTES.md's open question. There, each splice did go where
+the rules say. Case 2 has no break, and it's the least urgent splice that loses. The bug seems rare:
+2,000 random full shifts with no break, of about 200 splices each, had nothing like case 2.
+
+### What was tried
+All of it was on the built program.
+- 110,000 small random shifts with spares, most of them crowded around the break, each compared with
+  its own variants. A break that no splice touched changed nothing, and the plan was the one without
+  `--spares` wherever that began nothing too early. No splice that was put off could have gone
+  sooner. In 80,000 of them, an extra operator never spoiled a covered plan. One shift led to the bug.
+- 3,000 runs against a relay that gives random answers at any step, in each `--tls` mode, with and
+  without pipelining. None crashed, showed the password, or was wrong to say "mailed" or "NOT MAILED".
+- AUTH LOGIN, a relay with only HELO, a size limit, TLS 1.2, IPv6, a certificate for another host,
+  text slipped in after STARTTLS, and odd passwords and addresses.
+- About 100 ways to write a count, a rate, a time or a span. Each was read rightly or refused.
+- Mixed line endings with stray quotes, unnamed columns, odd paths, spares from a pipe, and a closed
+  standard output.
+- 1,000 slots with 200 operators, and a week's plan with 28,000 splices. Each took under a second.
+
+### For the owner to decide
+1. **Planning again after lunch on the morning's counts gives an empty plan.** Run README.md's dry
+   run with its spares and break, but `--start 2027-01-07T10:30`. Reels that the morning's plan
+   spliced are `already out`, and the splices at 12:02 and 13:25 are gone. It exits with 1, but a real
+   run would mail each operator an empty list that "replaces any earlier list". Should README.md say
+   that planning again takes new counts?
+2. **Ditto marks can still hide a row, if it's also a cell short.** In a job.csv with the columns
+   `slot,picks_per_board,note,by`, the rows `F1,1,,"` and `F2,1,"` are read as one. F2 is then "not on
+   this job", and the run exits with 0. NOTES.md's rule on commas allows this. Should every cell that
+   spans lines be refused?
