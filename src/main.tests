@@ -522,9 +522,28 @@ test "a splice that has to wait lets a less urgent one go first" with scenarios 
     """)
 }
 
-test "a runout is uncovered if its reel starts feeding too near the end of the shift"
+test "a spare is passed over if it would need a splice too near the end of the shift"
     with scenarios {
   line = Line { slots: "A,RES,478", job: "A,1", spares: "R1,RES,22\nR2,RES,1000" }
+  line.expect_plan(0, """
+    Splice plan for Thu 7 Jan 2027 06:00:00 UTC to 14:00:00
+
+    UNCOVERED: none
+
+    SPLICES: 1
+    From      To        Slot  Part  Runs out  New reel  Operator
+    13:50:00  13:53:00  A     RES   13:58:00  R2        Ann
+
+    NO SPLICE THIS SHIFT: 1
+    Slot  Part  Runs out
+    A     RES   8 Jan 06:38:00
+
+    """)
+}
+
+test "a runout is uncovered if its reel starts feeding too near the end of the shift"
+    with scenarios {
+  line = Line { slots: "A,RES,478", job: "A,1", spares: "R1,RES,22\nR2,RES,23" }
   line.expect_plan(1, """
     Splice plan for Thu 7 Jan 2027 06:00:00 UTC to 14:00:00
 
@@ -708,6 +727,71 @@ test "a break may run past the end of a night shift" with scenarios {
     8 Jan 05:42:00  8 Jan 05:45:00  F1    RES   8 Jan 06:20:00  Ann
 
     NO SPLICE THIS SHIFT: none
+
+    """)
+}
+
+fn stocked_line(slots: Str, spares: Str) -> Line {
+  Line {
+    ..lunch_line(slots),
+    spares,
+    rejects: "P1,0\nP2,0\nP3,0\nP4,0",
+    operators: ["Ann"],
+    options: "--boards-per-hour 60 --spares line/spares.csv {lunch}",
+  }
+}
+
+test "a spare is passed over if it would need a splice in the break" with scenarios {
+  line = stocked_line("F1,P1,59", "R1a,P1,15\nR1b,P1,900")
+  line.expect_plan(0, """
+    Splice plan for Thu 7 Jan 2027 09:00:00 UTC to 14:00:00
+    Break: 10:00:00 to 10:30:00
+
+    UNCOVERED: none
+
+    SPLICES: 1
+    From      To        Slot  Part  Runs out  New reel  Operator
+    09:51:00  09:54:00  F1    P1    09:59:00  R1b       Ann
+
+    NO SPLICE THIS SHIFT: 1
+    Slot  Part  Runs out
+    F1    P1    8 Jan 00:59:00
+
+    """)
+}
+
+// F1's first spare leaves a window with no time to spare, both of F2's leave none, and F3's first
+// is passed over and then used.
+test "any window will do for a spare, and if none leaves one the first is taken" with scenarios {
+  line = Line {
+    ..stocked_line(
+      "F1,P1,57\nF2,P2,58\nF3,P3,70",
+      "R1a,P1,12\nR1b,P1,900\nR2a,P2,20\nR2b,P2,25\nR3a,P3,23\nR3b,P3,24\nR3c,P3,900",
+    ),
+    operators: ["Ann", "Bo", "Cy"],
+  }
+
+  line.expect_plan(1, """
+    Splice plan for Thu 7 Jan 2027 09:00:00 UTC to 14:00:00
+    Break: 10:00:00 to 10:30:00
+
+    UNCOVERED: 1
+    Slot  Part  Runs out  New reel  Why
+    F2    P2    10:18:00  R2b       no operator is free in time
+
+    SPLICES: 6
+    From      To        Slot  Part  Runs out  New reel  Operator
+    09:49:00  09:52:00  F1    P1    09:57:00  R1a       Ann
+    09:50:00  09:53:00  F2    P2    09:58:00  R2a       Bo
+    09:57:00  10:00:00  F1    P1    10:09:00  R1b       Cy
+    09:57:00  10:00:00  F3    P3    10:10:00  R3b       Ann
+    10:30:00  10:33:00  F3    P3    10:34:00  R3a       Bo
+    10:49:00  10:52:00  F3    P3    10:57:00  R3c       Cy
+
+    NO SPLICE THIS SHIFT: 2
+    Slot  Part  Runs out
+    F1    P1    8 Jan 01:09:00
+    F3    P3    8 Jan 01:57:00
 
     """)
 }
