@@ -377,6 +377,7 @@ pub fn Plan.with_spares(
   claim result.shift == shift and result.uses_spares
   claim runouts.follows_each_slot(result.entries, reels, counted_at, rate)
   claim runouts.uses_stock_once(result.entries, spares)
+  claim runouts.strands_no_slot(result.entries, spares, counted_at, rate, shift)
 
   // If nothing is uncovered, no slot runs dry by the end of the handover.
   claim result.entries.any(entry => entry.outcome is :uncovered) or every reel in reels {

@@ -86,7 +86,7 @@ spec fn lacks_time(entry: Entry) -> Bool {
   entry.outcome is :uncovered and entry.reel.spare is not none
 }
 
-spec fn may_start(start: Int, reel: Reel, shift: Shift) -> Bool {
+pub spec fn may_start(start: Int, reel: Reel, shift: Shift) -> Bool {
   start >= shift.start
     and start >= (reel.feeds_from else 0)
     and is_early_enough(start + shift.splice_time, reel, shift)

@@ -90,6 +90,40 @@ pub spec fn uses_stock_once(entries: [Entry], spares: [Spare]) -> Bool {
   }
 }
 
+// Whether the reel feeds for longer than a splice and its margin take, and either isn't due or has
+// a window that an idle crew could splice it in.
+spec fn can_be_covered(reel: Reel, shift: Shift) -> Bool {
+  if reel.runout is some(runout) {
+    reel.feeds_from is some(previous)
+      and runout - previous > shift.splice_time + shift.margin
+      and (runout > shift.end + shift.handover
+        or any start: Int { roster.may_start(start, reel, shift) })
+  }
+}
+
+// Whether a slot is only given a spare that's sure to leave it uncovered, or none when it's due, if
+// each one that would do has gone to an earlier runout.
+pub spec fn strands_no_slot(
+  entries: [Entry],
+  spares: [Spare],
+  counted_at: Time,
+  rate: BoardsPerHour,
+  shift: Shift,
+) -> Bool {
+  every at, entry in entries {
+    reel = entry.reel
+    entry.outcome is :not_due
+      or (reel.spare is some(given)
+        and can_be_covered(reel.followed_by(given, counted_at, rate), shift))
+      or every spare in spares {
+        if spare.part == reel.part
+            and can_be_covered(reel.followed_by(spare, counted_at, rate), shift) {
+          any earlier in entries[..at] { earlier.reel.spare == spare }
+        }
+      }
+  }
+}
+
 // A slot's next runout, and where the slot is listed.
 data Pending { reel: Reel, position: Size }
 
@@ -117,6 +151,7 @@ pub fn settle(
   claim is_in_runout_order(result)
   claim follows_each_slot(result, reels, counted_at, rate)
   claim uses_stock_once(result, spares)
+  claim strands_no_slot(result, spares, counted_at, rate, shift)
 
   firsts = List.filled_by(reels.size, position => Pending { reel: reels[position], position })
   spec listed = firsts

@@ -62,7 +62,16 @@ fn model_runout(first: Reel, added: Int) -> Int {
   good_parts / supply.picks_per_board * 20
 }
 
-// Settles the runouts as the ticket says. Only whether the crew had time is taken from the plan.
+// Whether a runout that follows another is due, with no second at which its splice could end.
+fn has_no_window(previous: Int, runout: Int, shift: Shift) -> Bool {
+  for end in max(previous, shift.start) + shift.splice_time..=shift.end {
+    if end < runout and not is_during_break(end, shift) { return false }
+  }
+
+  runout <= shift.end + shift.handover
+}
+
+// Settles the runouts as NOTES.md says. Only whether the crew had time is taken from the plan.
 fn expect_settled(plan: Plan, reels: [Reel], spares: [Spare]) {
   shift = plan.shift
   var unused = copy spares, open = List.filled_by(reels.size, slot => slot)
@@ -72,14 +81,19 @@ fn expect_settled(plan: Plan, reels: [Reel], spares: [Spare]) {
     first = reels[slot]
     runout = model_runout(first, added[slot])
     is_due = runout <= shift.end + shift.handover
-    found = unused.find_where(
+    big_enough = unused.filter(
       spare => is_due
         and spare.part == first.part
         and model_runout(first, added[slot] + spare.remaining) - runout
           > shift.splice_time + shift.margin
     )
 
-    spare: Spare? = if found is some(at) { unused.remove(at) } else { none }
+    with_window = big_enough.filter(
+      spare => not has_no_window(runout, model_runout(first, added[slot] + spare.remaining), shift)
+    )
+
+    spare: Spare? = with_window.first() else big_enough.first()
+    unused.retain(other => other != spare)
     expect (entry.reel.slot, entry.reel.part) == (first.slot, first.part)
     expect entry.reel.runout == runout and entry.reel.feeds_from == previous[slot]
     expect entry.reel.spare == spare and (entry.outcome is :not_due) == not is_due

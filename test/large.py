@@ -69,7 +69,7 @@ def runout(slot, added=0):
     return COUNTED_AT + timedelta(seconds=math.floor(boards * 3600 / Fraction(RATE)))
 
 
-def check_first_runouts(*options):
+def check_first_runouts(options):
     uncovered, splices, not_due = plan(*options)
 
     reels = [row[:3] for row in uncovered] + [row[2:5] for row in splices] + not_due
@@ -89,8 +89,15 @@ spares = {f"R{n}": (random.choice(parts), random.randrange(2000)) for n in range
 write("spares", "reel,part,remaining", (f"{r},{part},{n}" for r, (part, n) in spares.items()))
 
 
+def has_no_window(previous, time, working_times):
+    return time <= SHIFT_END + timedelta(minutes=30) and not any(
+        (end := max(previous, since) + SPLICE_TIME) <= until and end < time
+        for since, until in working_times
+    )
+
+
 # The runouts are settled again here. Only whether the crew had time is the program's.
-def check_with_spares(*options):
+def check_with_spares(options, working_times):
     uncovered, splices, not_due = plan("--spares", "spares.csv", *options)
 
     stock = {part: [] for part in parts}
@@ -108,7 +115,15 @@ def check_with_spares(*options):
             continue
 
         shelf, too_soon = stock[slots[slot][0]], time + SPLICE_TIME + MARGIN
-        reel = next((r for r in shelf if runout(slot, added + spares[r][1]) > too_soon), "none")
+        reel = "none"
+        for offered in shelf:
+            next_time = runout(slot, added + spares[offered][1])
+            if next_time > too_soon and not has_no_window(time, next_time, working_times):
+                reel = offered
+                break
+            if next_time > too_soon and reel == "none":
+                reel = offered
+
         if reel != "none":
             shelf.remove(reel)
         if row := spliced.pop((slot, time), None):
@@ -128,7 +143,7 @@ def check_with_spares(*options):
     return splices
 
 
-def check_windows(splices, *working_times):
+def check_windows(splices, working_times):
     free_at = {}
     for start, end, _, _, shown_runout, *_, operator in splices:
         start, end = moment(start), moment(end)
@@ -144,6 +159,9 @@ def check_windows(splices, *working_times):
 
 BREAK_START, BREAK_END = datetime(2027, 1, 7, 10, 1, 30), datetime(2027, 1, 7, 10, 32)
 with_break = ["--break-start", BREAK_START.isoformat(), "--break-end", BREAK_END.isoformat()]
-for check in check_first_runouts, check_with_spares:
-    check_windows(check(), (START, SHIFT_END))
-    check_windows(check(*with_break), (START, BREAK_START), (BREAK_END, SHIFT_END))
+for options, working_times in [
+    ([], [(START, SHIFT_END)]),
+    (with_break, [(START, BREAK_START), (BREAK_END, SHIFT_END)]),
+]:
+    check_windows(check_first_runouts(options), working_times)
+    check_windows(check_with_spares(options, working_times), working_times)
