@@ -25,6 +25,8 @@
    handover.
 10. Nobody is given a splice during the break. Time in it doesn't count as free in rule 5.
 11. The line doesn't stop for the break, so no forecast is put off by it.
+12. No slot gets a spare that leaves its next runout no window, while a big enough one that doesn't
+    is in stock.
 
 ## Other rules
 - The line is taken to run without a stop from `--counted-at`. A stop only makes a forecast early.
@@ -63,9 +65,13 @@ With `--spares`:
 - The file is refused as the others are, so also if it has no rows. A blank reel or part, or a reel
   that's listed twice, is refused even if nothing needs it. The file may be anywhere, or be a link.
 - Runouts are settled earliest first, and a tie goes by slots.csv's order.
-- A runout that's due takes the first unused spare of its part, in the file's order, that puts it off
-  by more than the splice time plus the margin. Those that it passes over stay in stock.
-- If there's none, it's uncovered as `no spare reel`, which comes before any other reason.
+- A spare is big enough if it puts the runout off by more than the splice time plus the margin. If no
+  unused one of the part is, a runout that's due is uncovered as `no spare reel`, which comes before
+  any other reason.
+- Otherwise it takes the first of them, in the file's order, with which the slot's next runout isn't
+  due or has a window, or failing that the first of them all. The others stay in stock.
+- That window lies within the shift and outside the break, begins no sooner than this runout, and
+  ends before the next. It needn't leave any margin, and no operator need be free for it.
 - A slot's next runout is forecast from its count plus those of all its spares so far.
 - A runout that's uncovered for lack of time still takes its spare. Nothing is forecast for a slot
   after an uncovered runout.
@@ -87,5 +93,3 @@ With a break:
 - With `--spares`, a splice whose margin calls for it to begin before the break ends only goes after
   the break if no operator can fit it in before. That comes ahead of its turn, and of losing the
   least margin. No splice is pushed past the break to make room for a less urgent one.
-- The break has no say in which spare is taken, so a small spare can lead to a runout that's
-  uncovered during the break.

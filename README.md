@@ -61,6 +61,8 @@ and the operators' mails then say which reel to fetch:
 
 - Each runout that's due takes the first unused spare of its part that puts it off by more than the
   splice time plus the margin. The earliest runout chooses first.
+- It passes over a spare whose own splice would be due, but couldn't fit within the shift and outside
+  the break even for an idle crew. If they're all like that, it takes the first that's big enough.
 - The slot's next runout is forecast from its count plus those of its spares so far, and its splice
   can't begin before the previous runout.
 - A slot is followed until a runout isn't due or is uncovered, so it may have splices and then be
@@ -128,6 +130,8 @@ Stet's libraries.
 - A later runout is forecast as the first is, from the slot's count plus its spares' so far.
 - Every spare that's named is from the file, and none is given out twice or to a slot of another
   part.
+- A runout that's due only gets no spare, or one that leaves the slot's next runout due with no
+  window, if every big enough spare that wouldn't has gone to an earlier runout.
 - No splice begins before its slot's previous runout.
 - A runout that has a spare is only uncovered if the printed plan leaves no operator free for it
   outside the break. A different plan might still cover it.
@@ -160,8 +164,7 @@ cells and the calls to the SMTP client. So these are only tested:
 - Without `--spares`, that no other schedule covers more reels, and that the plan keeps every margin
   if any schedule could. With it, neither is promised (see NOTES.md).
 - With `--spares`:
-  - That a runout takes the first spare that's big enough, and has `no spare reel` only if there's
-    none.
+  - That a runout takes the first spare that will do, and falls back on the first that's big enough.
   - That a splice keeps any margin at all. The tests let it lose margin only if it has to wait for
     the plan's start, its slot's previous runout, its operator's previous splice or the break's end.
   - That splices are dealt and placed as without the option, unless one would begin too early.

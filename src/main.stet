@@ -45,6 +45,9 @@ fn make_report(given: Options, crew: Crew) -> Report {
             runouts.follows_each_slot(result.plan.entries, reels, counted_at, given.boards_per_hour)
               and any exports.read_spares(_, _) returned spares {
                 runouts.uses_stock_once(result.plan.entries, spares)
+                  and runouts.strands_no_slot(
+                    result.plan.entries, spares, counted_at, given.boards_per_hour, shift,
+                  )
               }
           }
         }

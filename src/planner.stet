@@ -233,6 +233,11 @@ spec fn is_well_placed(entries: [Entry], at: Int, shift: Shift) -> Bool {
   }
 }
 
+// Returns the soonest that the reel's splice may begin.
+pub fn Shift.first_start(self, reel: Reel) -> Int {
+  @put_off(max(@start, reel.feeds_from else @start))
+}
+
 // Returns the latest time that the reel's splice may end, or none if this shift can leave it.
 pub fn Shift.deadline(self, reel: Reel) -> Int? {
   runout = try reel.runout

@@ -310,7 +310,7 @@ pub fn Roster.add(edit self, take reel: Reel) -> Bool {
     runout = reel.runout else panic("a reel that's due has a runout")
     booking = Booking {
       entry: @entries.size,
-      earliest: @shift.put_off(max(@shift.start, reel.feeds_from else @shift.start)),
+      earliest: @shift.first_start(reel),
       latest: @shift.brought_forward(deadline - @shift.splice_time),
       with_margin: runout - max(@shift.margin, 1) - @shift.splice_time,
     }

@@ -4,7 +4,7 @@ part proofs/runouts
 import ./forecast { BoardsPerHour, Time, last_time }
 import ./planner { Entry, Reel, Shift, is_in_runout_order, is_in_time }
 import ./roster { Roster }
-import ./stock { Spare, Stock }
+import ./stock { Fit, Spare, Stock }
 
 // Whether the reel's runout is the one that its supply gives.
 pub spec fn is_forecast(reel: Reel, counted_at: Time, rate: BoardsPerHour) -> Bool {
@@ -101,8 +101,24 @@ spec fn can_be_covered(reel: Reel, shift: Shift) -> Bool {
   }
 }
 
-// Whether a slot is only given a spare that's sure to leave it uncovered, or none when it's due, if
-// each one that would do has gone to an earlier runout.
+spec fn would_do(
+  spare: Spare,
+  reel: Reel,
+  counted_at: Time,
+  rate: BoardsPerHour,
+  shift: Shift,
+) -> Bool {
+  spare.part == reel.part and can_be_covered(reel.followed_by(spare, counted_at, rate), shift)
+}
+
+// Whether a runout that's due gets no spare, or one that's sure to leave its slot uncovered.
+spec fn is_stranded(entry: Entry, counted_at: Time, rate: BoardsPerHour, shift: Shift) -> Bool {
+  entry.outcome is not :not_due
+    and not (entry.reel.spare is some(spare)
+      and would_do(spare, entry.reel, counted_at, rate, shift))
+}
+
+// Whether a slot is only stranded once every spare that would do has gone to an earlier runout.
 pub spec fn strands_no_slot(
   entries: [Entry],
   spares: [Spare],
@@ -110,17 +126,15 @@ pub spec fn strands_no_slot(
   rate: BoardsPerHour,
   shift: Shift,
 ) -> Bool {
+  opaque
   every at, entry in entries {
-    reel = entry.reel
-    entry.outcome is :not_due
-      or (reel.spare is some(given)
-        and can_be_covered(reel.followed_by(given, counted_at, rate), shift))
-      or every spare in spares {
-        if spare.part == reel.part
-            and can_be_covered(reel.followed_by(spare, counted_at, rate), shift) {
+    if is_stranded(entry, counted_at, rate, shift) {
+      every spare in spares {
+        if would_do(spare, entry.reel, counted_at, rate, shift) {
           any earlier in entries[..at] { earlier.reel.spare == spare }
         }
       }
+    }
   }
 }
 
@@ -130,11 +144,18 @@ data Pending { reel: Reel, position: Size }
 fn Pending.order(self) -> (Int, Int) { (@reel.runout else last_time + 1, @position) }
 fn is_sooner(a: Pending, b: Pending) -> Bool { a.order() < b.order() }
 
-// Whether the next reel feeds for long enough to have a splice of its own, and its margin.
-fn lasts_long_enough(next: Reel, shift: Shift) -> Bool {
-  runout = next.runout else return true
+// The next reel has to feed for long enough to have a splice of its own, and its margin. It's a
+// last resort if the break or the shift's end would still leave that splice no window.
+fn fit_of(next: Reel, shift: Shift) -> Fit {
+  claim (result is :good) == can_be_covered(next, shift)
+
+  runout = next.runout else return :good
   previous = next.feeds_from else panic("a spare follows a runout")
-  runout - previous > shift.splice_time + shift.margin
+  if runout - previous <= shift.splice_time + shift.margin { return :too_small }
+  deadline = shift.deadline(next) else return :good
+  start = shift.first_start(next)
+  prove start + shift.splice_time > deadline or roster.may_start(start, next, shift)
+  if start + shift.splice_time <= deadline { :good } else { :last_resort }
 }
 
 // Returns an entry for each runout, earliest first. `reels` has each slot's first.
@@ -169,6 +190,7 @@ pub fn settle(
 
     // This is why no spare goes out twice.
     invariant is_accounted_for(crew.entries, spares, in_stock.is_taken)
+    invariant strands_no_slot(crew.entries, spares, counted_at, rate, shift)
 
     spec waiting = pending.items()
     spec settled = crew.entries
@@ -181,7 +203,7 @@ pub fn settle(
     if shift.deadline(soonest.reel) is not none {
       given = in_stock.give_out(
         soonest.reel.part,
-        spare => lasts_long_enough(soonest.reel.followed_by(spare, counted_at, rate), shift),
+        spare => fit_of(soonest.reel.followed_by(spare, counted_at, rate), shift),
       )
     }
 
@@ -190,6 +212,7 @@ pub fn settle(
     spec entry = crew.entries[settled.size]
     prove crew.entries == settled + [entry]
     proof giving_is_accounted_for(settled, entry, spares, was_taken, in_stock.is_taken, given)
+    proof giving_strands_no_slot(settled, entry, spares, was_taken, counted_at, rate, shift)
     if is_spliced {
       spare = reel.spare else panic("a splice has a spare")
       next = Pending { ..soonest, reel: soonest.reel.followed_by(spare, counted_at, rate) }
@@ -216,5 +239,6 @@ pub fn settle(
   entries = crew.finish()
   proof retiming_follows_each_slot(entries, pencilled, reels, counted_at, rate)
   proof retiming_uses_stock_once(entries, pencilled, spares, in_stock.is_taken)
+  proof retiming_strands_no_slot(entries, pencilled, spares, counted_at, rate, shift)
   entries
 }

@@ -43,30 +43,58 @@ pub spec fn Stock.offers(self, at: Int, part: Str) -> Bool {
   @is_taken.get(at) == false and @spares[at].part == part
 }
 
-// Gives out the first unused spare of the part that's big enough, and returns its position.
-pub fn Stock.give_out(edit self, part: Str, is_big_enough: fn(Spare) -> Bool) -> Size? {
+// How well a spare suits the slot that needs one.
+pub type Fit = too_small | last_resort | good
+
+// Gives out the first unused spare of the part that's a good fit, or else the first that's big
+// enough, and returns its position.
+pub fn Stock.give_out(edit self, part: Str, fit_of: fn(Spare) -> Fit) -> Size? {
   claim @spares == old @spares
   claim if result is some(at) {
+    fit = fit_of(@spares[at])
     (old self).offers(at, part)
-      and is_big_enough(@spares[at])
-      and (every i in 0..at {
-        not ((old self).offers(i, part) and is_big_enough(@spares[i]))
+      and fit is not :too_small
+      and (every i, spare in @spares {
+        if (old self).offers(i, part) {
+          match fit_of(spare) {
+            :too_small => true
+            :last_resort => fit is :good or at <= i
+            :good => fit is :good and at <= i
+          }
+        }
       })
       and @is_taken == (old @is_taken).with_item_at(at, true)
   } else {
     @is_taken == old @is_taken
-      and every at, spare in @spares { not (@offers(at, part) and is_big_enough(spare)) }
+      and every at, spare in @spares { not @offers(at, part) or fit_of(spare) is :too_small }
   }
 
   places = try @by_part.get(part)
+  var fallback: Size? = none
   for done, at in places {
-    invariant every i in places[..done] { @is_taken[i] or not is_big_enough(@spares[i]) }
+    invariant if fallback is some(first) {
+      places[..done].has(first) and not @is_taken[first] and fit_of(@spares[first]) is :last_resort
+    }
 
-    if not @is_taken[at] and is_big_enough(@spares[at]) {
-      @is_taken[at] = true
-      return at
+    invariant every i in places[..done] {
+      @is_taken[i] or match fit_of(@spares[i]) {
+        :too_small => true
+        :last_resort => fallback is some(first) and first <= i
+        :good => false
+      }
+    }
+
+    if @is_taken[at] { continue }
+    match fit_of(@spares[at]) {
+      :too_small => {}
+      :last_resort => if fallback is none { fallback = at }
+      :good => {
+        @is_taken[at] = true
+        return at
+      }
     }
   }
 
-  none
+  if fallback is some(at) { @is_taken[at] = true }
+  fallback
 }

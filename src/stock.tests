@@ -7,8 +7,13 @@ fn stock() -> Stock {
   ])
 }
 
-fn Stock.next(edit self, part: Str, at_least: Int = 0) -> Text {
-  at = @give_out(part, spare => spare.remaining >= at_least) else return "none"
+fn Stock.next(edit self, part: Str, at_least: Int = 0, good_from: Int = 0) -> Text {
+  given = @give_out(part, spare => {
+    if spare.remaining < at_least { return :too_small }
+    if spare.remaining < good_from { :last_resort } else { :good }
+  })
+
+  at = given else return "none"
   @spares[at].name
 }
 
@@ -24,4 +29,9 @@ test "a spare that's passed over stays in stock" {
   expect left.next("RES", at_least: 1000) == "none"
   expect left.next("RES", at_least: 100) == "R2"
   expect left.next("RES") == "R7"
+}
+
+test "a last resort only goes out when there's no good fit, and then the first does" {
+  var left = stock()
+  for name in ["R1", "R7", "R2", "none"] { expect left.next("RES", good_from: 900) == name }
 }

@@ -105,14 +105,21 @@ proof fn retiming_follows_each_slot(
   }
 }
 
-// Whether the stock knows of every spare that the entries name.
+// Whether the stock has given out just the spares that the entries name.
 spec fn is_accounted_for(entries: [Entry], spares: [Spare], is_taken: [Bool]) -> Bool {
   opaque
-  uses_stock_once(entries, spares) and is_taken.size == spares.size and every entry in entries {
-    every at, spare in spares {
-      if entry.reel.spare is some(named) and named.name == spare.name { is_taken[at] }
+  uses_stock_once(entries, spares)
+    and is_taken.size == spares.size
+    and (every entry in entries {
+      every at, spare in spares {
+        if entry.reel.spare is some(named) and named.name == spare.name { is_taken[at] }
+      }
+    })
+    and every at, spare in spares {
+      if is_taken[at] {
+        any entry in entries { entry.reel.spare == spare }
+      }
     }
-  }
 }
 
 proof fn giving_is_accounted_for(
@@ -145,4 +152,35 @@ proof fn retiming_uses_stock_once(
 ) {
   require is_accounted_for(before, spares, is_taken) and roster.are_retimed(entries, before)
   claim uses_stock_once(entries, spares)
+}
+
+proof fn giving_strands_no_slot(
+  settled: [Entry],
+  entry: Entry,
+  spares: [Spare],
+  was_taken: [Bool],
+  counted_at: Time,
+  rate: BoardsPerHour,
+  shift: Shift,
+) {
+  require strands_no_slot(settled, spares, counted_at, rate, shift)
+  require is_accounted_for(settled, spares, was_taken)
+  require not is_stranded(entry, counted_at, rate, shift) or every at, spare in spares {
+    if would_do(spare, entry.reel, counted_at, rate, shift) { was_taken.get(at) == true }
+  }
+
+  claim strands_no_slot(settled + [entry], spares, counted_at, rate, shift)
+}
+
+proof fn retiming_strands_no_slot(
+  entries: [Entry],
+  before: [Entry],
+  spares: [Spare],
+  counted_at: Time,
+  rate: BoardsPerHour,
+  shift: Shift,
+) {
+  require strands_no_slot(before, spares, counted_at, rate, shift)
+  require roster.are_retimed(entries, before)
+  claim strands_no_slot(entries, spares, counted_at, rate, shift)
 }
