@@ -795,3 +795,100 @@ test "any window will do for a spare, and if none leaves one the first is taken"
 
     """)
 }
+
+// F2's splice for 10:00 has already lost some margin, but F3's takes no more by going ahead of it.
+test "a splice goes where it costs no margin, which leaves time for another" with scenarios {
+  line = stocked_line(
+    "F1,P1,51\nF2,P2,51\nF3,P3,48\nF4,P4,57",
+    "R1a,P1,9\nR1b,P1,900\nR2a,P2,9\nR2b,P2,900\nR3a,P3,16\nR3b,P3,900\nR4a,P4,12\nR4b,P4,900",
+  )
+  line.expect_plan(0, """
+    Splice plan for Thu 7 Jan 2027 09:00:00 UTC to 14:00:00
+    Break: 10:00:00 to 10:30:00
+
+    UNCOVERED: none
+
+    SPLICES: 8
+    From      To        Slot  Part  Runs out  New reel  Operator
+    09:36:00  09:39:00  F3    P3    09:48:00  R3a       Ann
+    09:39:00  09:42:00  F1    P1    09:51:00  R1a       Ann
+    09:42:00  09:45:00  F2    P2    09:51:00  R2a       Ann
+    09:45:00  09:48:00  F4    P4    09:57:00  R4a       Ann
+    09:48:00  09:51:00  F3    P3    10:04:00  R3b       Ann
+    09:51:00  09:54:00  F1    P1    10:00:00  R1b       Ann
+    09:54:00  09:57:00  F2    P2    10:00:00  R2b       Ann
+    09:57:00  10:00:00  F4    P4    10:09:00  R4b       Ann
+
+    NO SPLICE THIS SHIFT: 4
+    Slot  Part  Runs out
+    F1    P1    8 Jan 01:00:00
+    F2    P2    8 Jan 01:00:00
+    F3    P3    8 Jan 01:04:00
+    F4    P4    8 Jan 01:09:00
+
+    """)
+}
+
+test "a splice keeps its margin if its operator is idle at a time that costs nothing"
+    with scenarios {
+  line = Line {
+    ..stocked_line(
+      "F1,P1,51\nF2,P2,51\nF3,P3,48",
+      "R1a,P1,9\nR1b,P1,900\nR2a,P2,9\nR2b,P2,900\nR3a,P3,16\nR3b,P3,900",
+    ),
+    options: "--boards-per-hour 60 --spares line/spares.csv",
+  }
+
+  line.expect_plan(0, """
+    Splice plan for Thu 7 Jan 2027 09:00:00 UTC to 14:00:00
+
+    UNCOVERED: none
+
+    SPLICES: 6
+    From      To        Slot  Part  Runs out  New reel  Operator
+    09:37:00  09:40:00  F3    P3    09:48:00  R3a       Ann
+    09:40:00  09:43:00  F1    P1    09:51:00  R1a       Ann
+    09:43:00  09:46:00  F2    P2    09:51:00  R2a       Ann
+    09:48:00  09:51:00  F3    P3    10:04:00  R3b       Ann
+    09:51:00  09:54:00  F1    P1    10:00:00  R1b       Ann
+    09:54:00  09:57:00  F2    P2    10:00:00  R2b       Ann
+
+    NO SPLICE THIS SHIFT: 3
+    Slot  Part  Runs out
+    F1    P1    8 Jan 01:00:00
+    F2    P2    8 Jan 01:00:00
+    F3    P3    8 Jan 01:04:00
+
+    """)
+}
+
+test "a splice is brought no further forward than it has to be" with scenarios {
+  line = stocked_line(
+    "F1,P1,54\nF2,P2,54\nF3,P3,47\nF4,P4,70",
+    "R1a,P1,9\nR1b,P1,900\nR2a,P2,9\nR2b,P2,900\nR3a,P3,9\nR3b,P3,900\nR4a,P4,900",
+  )
+  line.expect_plan(0, """
+    Splice plan for Thu 7 Jan 2027 09:00:00 UTC to 14:00:00
+    Break: 10:00:00 to 10:30:00
+
+    UNCOVERED: none
+
+    SPLICES: 7
+    From      To        Slot  Part  Runs out  New reel  Operator
+    09:39:00  09:42:00  F3    P3    09:47:00  R3a       Ann
+    09:42:00  09:45:00  F1    P1    09:54:00  R1a       Ann
+    09:45:00  09:48:00  F2    P2    09:54:00  R2a       Ann
+    09:48:00  09:51:00  F3    P3    09:56:00  R3b       Ann
+    09:51:00  09:54:00  F4    P4    10:10:00  R4a       Ann
+    09:54:00  09:57:00  F1    P1    10:03:00  R1b       Ann
+    09:57:00  10:00:00  F2    P2    10:03:00  R2b       Ann
+
+    NO SPLICE THIS SHIFT: 4
+    Slot  Part  Runs out
+    F3    P3    8 Jan 00:56:00
+    F1    P1    8 Jan 01:03:00
+    F2    P2    8 Jan 01:03:00
+    F4    P4    8 Jan 01:10:00
+
+    """)
+}
