@@ -1,3 +1,4 @@
+import random
 import ./forecast { Time }
 import ./planner { Break, Plan }
 import ./stock { Spare }
@@ -125,4 +126,108 @@ test "splices are dealt and placed as without spares, unless one would begin too
   }
 
   expect dealt(usual.map(entry => entry.reel), shift) == usual
+}
+
+// Returns how soon each reel can be spliced, if one operator does them in this order.
+fn soonest_starts(list: [Reel], shift: Shift) -> List<Int> {
+  var starts = List<Int>(), free_at: Int = shift.start
+  for reel in list {
+    var start = max(free_at, reel.feeds_from else 0)
+    if shift.meal is some(meal) and start + shift.splice_time > meal.start {
+      start = max(start, meal.end)
+    }
+
+    starts.push(start)
+    free_at = start + shift.splice_time
+  }
+
+  starts
+}
+
+// Returns whether the reel is put off for the break at this place in the list, and the most margin
+// that it takes from any one splice. Returns none if it can't go there.
+fn cost_of(reel: Reel, list: [Reel], place: Size, shift: Shift) -> (Bool, Int)? {
+  var longer = copy list, before = soonest_starts(list, shift)
+  longer.insert(place, reel)
+  before.insert(place, soonest_starts([reel], shift)[0])
+
+  var is_put_off = false, most_taken = 0
+  for at, start in soonest_starts(longer, shift) {
+    runout = longer[at].runout else panic("the reel runs out")
+    if start + shift.splice_time > min(runout - 1, shift.end) { return none }
+    if shift.meal is some(meal) and start >= meal.end {
+      if at != place and before[at] < meal.end { return none }
+      if at == place {
+        is_put_off = shift.wanted_end(reel) - shift.splice_time < meal.end
+      }
+    }
+
+    had = min(runout - shift.splice_time - before[at], shift.margin)
+    has = min(runout - shift.splice_time - start, shift.margin)
+    most_taken = max(most_taken, had - has)
+  }
+
+  (is_put_off, most_taken)
+}
+
+fn begins_none_too_early(plan: Plan) -> Bool {
+  plan.entries.all(
+    entry => entry.outcome is :splice(splice) and splice.start >= (entry.reel.feeds_from else 0)
+  )
+}
+
+// Deals the reels as NOTES.md says, by timing each operator's whole list for every place in it.
+fn model_lists(reels: [Reel], shift: Shift) -> List<List<Reel>> {
+  var lists = List.filled(shift.operators, List<Reel>()), spliced = List<Reel>()
+  var turn = 0, is_usual = true
+  for reel in reels {
+    var choices = List<((Bool, Int), Int, Int)>()
+    for waited in 0..lists.size {
+      operator = (turn + waited) % lists.size
+      for place in reverse 0..lists[operator].size + 1 {
+        cost = cost_of(reel, lists[operator], place, shift) else continue
+        choices.push((cost, operator, place))
+      }
+    }
+
+    (_, best, best_place) = choices.min_by(choice => choice.0) else continue
+    spliced.push(reel)
+    is_usual = is_usual and begins_none_too_early(Plan(spliced, shift))
+    (chosen, at) = if is_usual { (turn, lists[turn].size) } else { (best, best_place) }
+    lists[chosen].insert(at, reel)
+    turn = (chosen + 1) % lists.size
+  }
+
+  lists
+}
+
+// Most reels only just have room for their margins, so that some splices lose a part of theirs.
+test "each splice goes where it takes the least margin, of all the places that it could" {
+  var rng = random.new(each(0..2000))
+  meal_start = rng.below(40) * 30
+  shift = Shift {
+    start: rng.below(4) * 100,
+    end: 1200,
+    operators: 1 + rng.below(3),
+    splice_time: 60 + rng.below(3) * 25,
+    margin: rng.below(5) * 80,
+    handover: 600,
+    meal: each(none, some(Break { start: meal_start, end: meal_start + 1 + rng.below(300) })),
+  }
+
+  runouts = List.filled_by(rng.below(16), _ => Time(200 + rng.below(60) * 20)).sorted()
+  reels = reels_of(runouts.map(runout => {
+    previous = runout - shift.splice_time - shift.margin - 1 - rng.below(8) * 20
+    (if rng.below(3) == 0 { none } else { Time.of(previous) }, runout)
+  }))
+
+  entries = dealt(reels, shift)
+  for operator, expected in model_lists(reels, shift) {
+    own = entries.filter_map(entry => match entry.outcome {
+      :splice(splice) if splice.operator == operator => some((splice.start, entry.reel))
+      else => none
+    })
+
+    expect own.sorted_by(pair => pair.0).map(pair => pair.1) == expected
+  }
 }
