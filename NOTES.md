@@ -1,10 +1,10 @@
 # Notes
 
 ## Open questions
-- **With `--spares`, may bringing a splice forward cost a more urgent one some margin?** It does as
-  built, since the ticket only lets a splice follow the break where it can't be brought forward. It
-  takes a splice that has to wait for its slot's previous runout, and no other room before the
-  break. The more urgent reel is still covered.
+- **With `--spares`, should a splice go where the least margin is lost even if none would begin too
+  early?** It doesn't as built, since the ticket leaves the usual dealing as it was. It matters when
+  the plan starts with a backlog. The last splice in it can then lose more margin than it would take
+  from any one of the more urgent ones by going ahead of them.
 
 ## Rules that must always hold
 1. A forecast runout, first or later, is never later than the time when the remaining count, less
@@ -75,9 +75,11 @@ With `--spares`:
 - A slot's next runout is forecast from its count plus those of all its spares so far.
 - A runout that's uncovered for lack of time still takes its spare. Nothing is forecast for a slot
   after an uncovered runout.
-- Splices are dealt and placed as without the option, unless that would begin one too early. Then a
-  splice goes where the least margin is lost: to the first such operator in turn, as far down their
-  list as it can. The next turn is the following operator's.
+- Splices are dealt and placed as without the option, unless that would begin one too early. From
+  then on, a splice goes where the least margin is lost: to the first such operator in turn, as far
+  down their list as it can. The next turn is the following operator's.
+- What counts is the most margin that putting it there takes from any one splice, itself included.
+  Margin that a splice has lost already doesn't count, nor does what it would lose with an idle crew.
 - The plan is never dealt again to save a runout. A runout is fitted into any operator's list at any
   place, and the splices around it move to make room, but keep their operators and their order. So
   one can be uncovered that another dealing would cover.
@@ -93,3 +95,4 @@ With a break:
 - With `--spares`, a splice whose margin calls for it to begin before the break ends only goes after
   the break if no operator can fit it in before. That comes ahead of its turn, and of losing the
   least margin. No splice is pushed past the break to make room for a less urgent one.
+- Bringing a splice forward may cost a more urgent one some margin, though never its cover.

@@ -167,7 +167,8 @@ cells and the calls to the SMTP client. So these are only tested:
   - That a runout takes the first spare that will do, and falls back on the first that's big enough.
   - That a splice keeps any margin at all. The tests let it lose margin only if it has to wait for
     the plan's start, its slot's previous runout, its operator's previous splice or the break's end.
-  - That splices are dealt and placed as without the option, unless one would begin too early.
+  - That splices are dealt and placed as without the option, unless one would begin too early, and
+    that each then goes where it takes the least margin from any one splice.
   - That a splice which would fall in the break is brought forward if an operator is free for it.
 - What goes over the connection, which certificates are trusted, telling apart a mail that wasn't
   sent, one that may have been and an unusable relay, and keeping a relay's echo of the password out

@@ -17,15 +17,10 @@ data Booking {
 }
 
 // A place in an operator's list where a new splice fits.
-data Opening {
-  operator: Size,
-  place: Size,
-  is_put_off: Bool,  // It's after the break, though the splice is wanted sooner.
-  lost_margin: Int,
-}
+data Opening { operator: Size, place: Size }
 
 // What the splices below a place in a list ask of a new one there. They can only be delayed by one
-// on their own side of the break, so each side has the last start that keeps their margins.
+// on their own side of the break, so each side has the last start that costs them no margin.
 data Below {
   keeps_earlier: Int = last_time,
   keeps_later: Int = last_time,
@@ -38,6 +33,10 @@ pub type Roster {
   pub readonly entries: List<Entry>,
   lists: List<List<Booking>>,  // Each operator's splices, in the order that they'll be done.
   turn: Size,
+
+  // The soonest that this round of turns could begin without spares. It's none once a splice has
+  // had to leave that way of dealing.
+  round_start: Int?,
 }
   claim @lists.size == @shift.operators and (@turn < @lists.size or @turn == 0)
   claim every entry in @entries { is_in_time(entry, @shift) and waits_for_reel(entry) }
@@ -130,8 +129,17 @@ pub spec fn is_well_dealt(entries: [Entry], shift: Shift) -> Bool {
 pub fn Roster.new(shift: Shift) -> Roster {
   claim result.shift == shift and result.entries.is_empty()
 
-  Roster { shift, entries: [], lists: List.filled(shift.operators, List<Booking>()), turn: 0 }
+  Roster {
+    shift,
+    entries: [],
+    lists: List.filled(shift.operators, List<Booking>()),
+    turn: 0,
+    round_start: shift.put_off(shift.start),
+  }
 }
+
+// Returns the last start that takes no margin from the splice, beyond what it has lost already.
+fn Booking.last_free_start(self) -> Int { max(@with_margin, @earliest) }
 
 // Returns the booking with the times that are left to it at this place in the list.
 fn Booking.squeezed_into(self, list: [Booking], place: Size, shift: Shift) -> Booking {
@@ -164,9 +172,9 @@ fn may_fit(booking: Booking, list: [Booking], shift: Shift) -> Bool {
 // Takes in the next splice up the list.
 fn Below.add(edit self, booking: Booking, shift: Shift) {
   if shift.is_after_break(booking.earliest) {
-    @keeps_later = min(@keeps_later, booking.with_margin) - shift.splice_time
+    @keeps_later = min(@keeps_later, booking.last_free_start()) - shift.splice_time
   } else {
-    @keeps_earlier = min(@keeps_earlier, booking.with_margin) - shift.splice_time
+    @keeps_earlier = min(@keeps_earlier, booking.last_free_start()) - shift.splice_time
     @earlier_time += shift.splice_time
   }
 }
@@ -175,18 +183,30 @@ fn Below.is_pushed_past_break(self, start: Int, shift: Shift) -> Bool {
   @earlier_time > 0 and shift.is_after_break(shift.put_off(start + @earlier_time))
 }
 
-// Returns the most margin that's lost if the booking goes here, by it or by a splice below.
-fn Below.lost_margin(self, booking: Booking, shift: Shift) -> Int {
-  delays_none = if shift.is_after_break(booking.earliest) { @keeps_later } else { @keeps_earlier }
-  max(booking.earliest - min(booking.with_margin, delays_none), 0)
+// Returns the most margin that starting the booking here takes from it, or from a splice below.
+fn Below.lost_margin(self, booking: Booking, start: Int, shift: Shift) -> Int {
+  delays_none = if shift.is_after_break(start) { @keeps_later } else { @keeps_earlier }
+  max(start - min(booking.last_free_start(), delays_none), 0)
 }
 
-fn Opening.cost(self) -> (Bool, Int) { (@is_put_off, @lost_margin) }
+// Returns the place that the splice would have without spares, unless that begins one too early.
+// There, it would start at `wanted_start` at the latest, or as its round does if that's later.
+fn Roster.usual_opening(self, booking: Booking, wanted_start: Int) -> Opening? {
+  claim if result is some(opening) {
+    opening.operator < @lists.size
+      and fits(booking, @lists[opening.operator], opening.place, @shift)
+  }
 
-// Returns the opening that costs the least margin, of this splice or one that it delays, but only
-// puts the splice off for the break if it has to. A tie goes to the operator whose turn comes
-// first, and to the end of their list. So a splice only leaves its turn if some splice has had to
-// wait for a previous runout.
+  round_start = try @round_start
+  list = try @lists.get(@turn)
+  squeezed = booking.squeezed_into(list, list.size, @shift)
+  if squeezed.earliest > min(squeezed.latest, max(round_start, wanted_start)) { return none }
+  Opening { operator: @turn, place: list.size }
+}
+
+// Returns the opening that takes the least margin from any one splice, but only puts this one off
+// for the break if it has to. A tie goes to the operator whose turn comes first, and to the end of
+// their list.
 fn Roster.best_opening(self, booking: Booking, wanted_start: Int) -> Opening? {
   claim if result is some(opening) {
     opening.operator < @lists.size
@@ -195,7 +215,7 @@ fn Roster.best_opening(self, booking: Booking, wanted_start: Int) -> Opening? {
     every list in @lists { fits_nowhere(booking, list, @shift) }
   }
 
-  var best: Opening? = none
+  var best: Opening? = none, least_cost = (false, 0)
   for waited in 0..@lists.size {
     invariant if best is some(opening) {
       opening.operator < @lists.size
@@ -223,21 +243,17 @@ fn Roster.best_opening(self, booking: Booking, wanted_start: Int) -> Opening? {
       if place < list.size { below.add(list[place], @shift) }
       squeezed = booking.squeezed_into(list, place, @shift)
       if squeezed.earliest > squeezed.latest { continue }
-      found = Opening {
-        operator,
-        place,
-        is_put_off: @shift.is_after_break(squeezed.earliest)
-          and not @shift.is_after_break(wanted_start),
-        lost_margin: below.lost_margin(squeezed, @shift),
-      }
-
-      if best is some(other) and other.cost() <= found.cost() { continue }
+      is_put_off =
+        @shift.is_after_break(squeezed.earliest) and not @shift.is_after_break(wanted_start)
+      cost = (is_put_off, below.lost_margin(booking, squeezed.earliest, @shift))
+      if best is not none and least_cost <= cost { continue }
 
       // The splices below are more urgent, so it's no worse for this one to follow the break
       // instead.
       if best is not none and below.is_pushed_past_break(squeezed.earliest, @shift) { continue }
-      best = found
-      if found.cost() == (false, 0) { return best }
+      best = Opening { operator, place }
+      least_cost = cost
+      if cost == (false, 0) { return best }
     }
   }
 
@@ -316,10 +332,17 @@ pub fn Roster.add(edit self, take reel: Reel) -> Bool {
     }
 
     wanted_start = @shift.wanted_end(reel) - @shift.splice_time
-    if reel.spare is not none and @best_opening(booking, wanted_start) is some(opening) {
-      Opening { operator, place, .. } = opening
+    usual = @usual_opening(booking, wanted_start)
+    if reel.spare is not none
+        and (usual else @best_opening(booking, wanted_start)) is some(opening) {
+      Opening { operator, place } = opening
       insert(edit @lists[operator], place, booking, @shift)
       @turn = (operator + 1) % @lists.size
+      if usual is none { @round_start = none }
+      if @turn == 0 and @round_start is some(last) {
+        @round_start = @shift.put_off(last + @shift.splice_time)
+      }
+
       start = @lists[operator][place].earliest
       outcome = :splice(Splice { operator, start, end: start + @shift.splice_time })
       proof inserting_keeps_list(

@@ -54,6 +54,12 @@ test "a margin is only given up if no operator can keep it" {
   expect summary([(2500, 3000), (2500, 3000)], shift_of(1)) == ["by 0 2500-2680", "by 0 2680-2860"]
 }
 
+// Going last costs the third 300 seconds of margin. Going first would cost nobody more than 180.
+test "a crowded start is dealt as usual, though going out of order would take less margin" {
+  expect summary([(none, 600), (none, 600), (none, 600)], Shift { ..shift_of(1), margin: 360 })
+    == ["by 0 0-180", "by 0 180-360", "by 0 360-540"]
+}
+
 test "a reel that has no spare takes nobody's time" {
   reels = reels_of([(none, 200), (none, 200)])
   expect dealt([Reel { ..reels[0], spare: none }, reels[1]], shift_of(1))
@@ -84,6 +90,10 @@ test "a splice leaves its turn, or its place in the list, to be brought forward"
 test "a splice is brought forward past one that has to follow the break" {
   expect summary([(2000, 3800), (1620, each(4050, 4200))], with_meal(1))
     == ["by 0 3600-3780", "by 0 1620-1800"]
+}
+
+test "margin that the break costs a splice anyway doesn't put it ahead of a more urgent one" {
+  expect summary([(2000, 3990), (2000, 4020)], with_meal(1)) == ["by 0 3600-3780", "by 0 3780-3960"]
 }
 
 test "a splice isn't pushed past the break to bring a less urgent one forward" {
