@@ -357,6 +357,33 @@ test "half a break, or one that doesn't end after it starts, is refused" with sc
   })
 }
 
+test "yesterday's break is refused, and so is tomorrow's" with scenarios {
+  with_export(() => {
+    since = checkpoint()
+    expect send("--break-start 2027-01-06T10:00:00 --break-end 2027-01-06T10:30:00") == refused(
+      "--break-start gives a break that ends more than 12 hours before the plan's start, Thu 7 Jan 2027 06:00:00 UTC"
+    )
+    expect send("--break-start 2027-01-08T10:00:00 --break-end 2027-01-08T10:30:00") == refused(
+      "--break-start is more than 12 hours after the shift's end, Thu 7 Jan 2027 14:00:00 UTC"
+    )
+    expect since.outgoing_calls("MAIL").is_empty()
+  })
+}
+
+test "a break may be 12 hours from the plan, and not a second more" with scenarios {
+  with_export(() => {
+    for (start, end, exit_code) in [
+      ("06T17:30:00", "06T18:00:00", 0),
+      ("06T17:30:00", "06T17:59:59", 2),
+      ("08T02:00:00", "08T02:30:00", 0),
+      ("08T02:00:01", "08T02:30:00", 2),
+    ] {
+      result = preview("--break-start 2027-01-{start} --break-end 2027-01-{end}")
+      expect Int(result.exit_code) == exit_code
+    }
+  })
+}
+
 // A line and how it's planned. Each file is given by its rows.
 data Line {
   slots: Text,
