@@ -113,6 +113,11 @@ pub fn Options.timing(self, operators: Size, now: Moment, local: Zone) -> (Time,
     }
   }
 
+  // No plan is made around another day's break.
+  claim if succeeds and result.1.meal is some(meal) {
+    result.1.start - meal.end <= 12 * 3600 and meal.start - result.1.end <= 12 * 3600
+  }
+
   // A plan that's mailed doesn't start before it was made, though a slow relay can still be late.
   claim if succeeds and not @dry_run { result.1.start >= now.seconds() }
   claim if succeeds and @start is none { 120 <= result.1.start - now.seconds() < 180 }
