@@ -82,6 +82,8 @@ To keep splices out of the crew's meal break, with or without `--spares`, give b
 
 ### Limits
 - There's one break, for the whole crew. A second break, or staggered ones, can't be planned.
+- A break is refused if it ends more than 12 hours before the plan starts, or starts more than 12
+  hours after the shift ends. A nearer one is accepted, even if its date is wrong.
 - A slot that job.csv leaves out is taken to be idle, so a file that was cut short can hide a runout.
 - The line is taken to start at `--counted-at`. If it was running sooner on those counts, every
   forecast is that much too late.
@@ -110,7 +112,7 @@ Stet's libraries.
 - A forecast is the time when the last whole board that the reel can build, less its expected
   rejects, is finished, rounded down to the second. It's never later, even with a break.
 - The plan uses the times and spans that the options give. A break is refused unless it has both of
-  its times, and ends after it starts.
+  its times, ends after it starts, and comes within 12 hours of the plan.
 - No operator has two windows that overlap, and no window has a second of the break in it.
 - Every splice gets its full time within the shift, and ends before its reel's forecast runout.
   Every other reel that's due is marked uncovered.
@@ -158,6 +160,7 @@ cells and the calls to the SMTP client. So these are only tested:
 - Refusing a blank name, or a spare with a blank part.
 - Refusing a file in which stray quotes have joined several rows into one.
 - Reading the command line, reading a time, and writing one in the local zone.
+- That a break within 12 hours of the plan is accepted.
 - Laying out a letter's cells as text, its opening lines (the break's too), and the reason beside an
   uncovered reel.
 - That a tie goes by slots.csv's order.

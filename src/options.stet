@@ -13,6 +13,9 @@ import ./relay { Encryption, Login, Relay }
 // Without --start, the crew gets this long to read their lists before the first splice.
 const notice = 2m
 
+// A break that's further than this from the plan is taken to have the wrong date.
+const max_hours_to_break = 12
+
 // Forecasts when each reel runs out, spreads the splices across the operators on shift, prints the
 // plan, and mails it to the lead and each operator.
 // Times are written as 2027-01-07T06:00, and are local unless they end in an offset.
@@ -74,7 +77,7 @@ fn Options.start_time(self, now: Moment, local: Zone) -> Time {
   Time((now + notice).seconds().round_up(60))
 }
 
-fn Options.meal(self, local: Zone) -> Break? {
+fn Options.meal(self, plan_start: Time, shift_end: Time, local: Zone) -> Break? {
   if @break_start is none and @break_end is none { return none }
   start_text = @break_start else fail BadOption { message: "a break needs a --break-start too" }
   end_text = @break_end else fail BadOption { message: "a break needs a --break-end too" }
@@ -84,6 +87,19 @@ fn Options.meal(self, local: Zone) -> Break? {
     fail BadOption {
       message: "--break-end isn't after the break's start, {local_time.in_full(start, local)}",
     }
+  }
+
+  too_far = "more than {max_hours_to_break} hours"
+  if plan_start - end > max_hours_to_break * 3600 {
+    shown = local_time.in_full(plan_start, local)
+    fail BadOption {
+      message: "--break-start gives a break that ends {too_far} before the plan's start, {shown}",
+    }
+  }
+
+  if start - shift_end > max_hours_to_break * 3600 {
+    shown = local_time.in_full(shift_end, local)
+    fail BadOption { message: "--break-start is {too_far} after the shift's end, {shown}" }
   }
 
   Break { start, end }
@@ -148,7 +164,7 @@ pub fn Options.timing(self, operators: Size, now: Moment, local: Zone) -> (Time,
     splice_time: @splice_time.seconds(),
     margin: @margin.seconds(),
     handover: @handover.seconds(),
-    meal: @meal(local),
+    meal: @meal(start, end, local),
   }
 
   (counted_at, shift)
