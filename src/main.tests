@@ -148,6 +148,13 @@ test "ditto marks in a column of notes don't take a slot off the job" with scena
   })
 }
 
+test "ditto marks don't hide a row that's also a cell short" with scenarios {
+  with_export(() => {
+    write_file("line/job.csv", "slot,picks_per_board,note,by\nA1,1,,\"\nA2,1,\"\n")
+    expect preview() == refused("job.csv: a quoted cell spans lines, on line 2")
+  })
+}
+
 fn send(more: Str = "") -> CommandResult {
   run_command("line {timing} --relay {mail_relay_address("smtp")} {more}")
 }
