@@ -76,6 +76,15 @@ spec fn rows_in(text: Str) -> Int {
   filled_rows(csv.after_records(csv.without_bom(text, true), ',', false, 1))
 }
 
+spec fn are_on_one_line(cells: [List<u8>]) -> Bool {
+  every cell in cells { not cell.has('\n') and not cell.has('\r') }
+}
+
+// Whether no row, not even the header or a blank one, takes in any of the next line.
+spec fn swallows_no_line(text: Str) -> Bool {
+  every cells in csv.table_of(csv.without_bom(text, true), ',') { are_on_one_line(cells) }
+}
+
 // Two stray quotes, such as ditto marks, are valid CSV for one cell with all that's between them.
 // If they're on different lines, that cell has at least a whole row's commas.
 fn refuse_joined_rows(file: Str, line: Int, cells: [Text]) {
@@ -86,6 +95,7 @@ fn refuse_joined_rows(file: Str, line: Int, cells: [Text]) {
 
 fn read_rows<T: csv.Csv + Owned + Trimmed>(file: Str, text: Str) -> List<Row<T>> {
   claim if succeeds { result.size == rows_in(text) }
+  claim if succeeds { swallows_no_line(text) }
 
   var rows = List<Row<T>>()
   {
@@ -119,6 +129,10 @@ pub fn read_export(slots_csv: Str, job_csv: Str, rejects_csv: Str) -> Export {
     result.slots.size == rows_in(slots_csv)
       and result.job.size == rows_in(job_csv)
       and result.rejects.size == rows_in(rejects_csv)
+  }
+
+  claim if succeeds {
+    swallows_no_line(slots_csv) and swallows_no_line(job_csv) and swallows_no_line(rejects_csv)
   }
 
   Export {
@@ -260,7 +274,9 @@ pub fn Export.reels(self, counted_at: Time, rate: BoardsPerHour) -> List<Reel> {
 // Returns a spare for each row, in the same order.
 pub fn read_spares(file: Str, spares_csv: Str) -> List<Spare> {
   claim if succeeds {
-    result.size == rows_in(spares_csv) and stock.are_distinct(result)
+    result.size == rows_in(spares_csv)
+      and swallows_no_line(spares_csv)
+      and stock.are_distinct(result)
   }
 
   claim if succeeds {
@@ -292,6 +308,8 @@ pub fn read_crew(crew_csv: Str) -> Crew {
   claim if succeeds {
     any crew_of(rows) returned crew { crew == result and rows.size == rows_in(crew_csv) }
   }
+
+  claim if succeeds { swallows_no_line(crew_csv) }
 
   crew_of(read_rows<CrewRow>("crew.csv", crew_csv))
 }

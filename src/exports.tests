@@ -101,6 +101,23 @@ test "whatever is typed in an ignored column, each line is read as its row or th
   expect rows.map(row => row.cells) == expected
 }
 
+test "however many cells a line has, and however it ends, it isn't swallowed by the one before" {
+  var endings: List<Text> = [""]
+  for note in Typed.all {
+    endings.push(",{note.cell}")
+    for other in Typed.all { endings.push(",{note.cell},{other.cell}") }
+  }
+
+  line_break = each("\n", "\r\n", "\r")
+  for first in endings {
+    for second in endings {
+      text = "slot,picks_per_board,note,by\nA1,1{first}{line_break}A2,2{second}\n"
+      rows = read_rows<JobRow>("job.csv", text) catch _ { continue }
+      expect rows.map(row => row.cells.slot) == ["A1", "A2"]
+    }
+  }
+}
+
 test "a cell may span lines until it has as many commas as a row" {
   header = "slot,picks_per_board,note"
   expect read_rows<JobRow>("job.csv", "{header}\nA1,2,\"R1,\nR2\"\nA2,1,\"R3,R4,R5\"").size == 2
