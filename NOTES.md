@@ -27,6 +27,7 @@
 11. The line doesn't stop for the break, so no forecast is put off by it.
 12. No slot gets a spare that leaves its next runout no window, while a big enough one that doesn't
     is in stock.
+13. No row of a file is ever swallowed by another.
 
 ## Other rules
 - The line is taken to run without a stop from `--counted-at`. A stop only makes a forecast early.
@@ -45,8 +46,7 @@
   twice, the job names a slot that has no count, or a part that the job uses has no reject rate.
 - A file is refused if it isn't UTF-8, two of its columns have the same name (even ignored ones), or
   it's a link that leads out of the folder.
-- A cell that spans lines is refused if it has as many commas as a row, even in an ignored column,
-  since it looks just like rows that two stray quotes have joined.
+- A cell spans lines if it has a line feed or a carriage return, even in the header or a blank row.
 - job.csv needn't list every slot. One that it leaves out, or that has 0 picks, runs out "not on this
   job". So does a reel that would last past the year 9999.
 - Slots and parts are matched exactly, apart from spaces around them. Rates have up to 6 decimals.

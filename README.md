@@ -84,6 +84,8 @@ To keep splices out of the crew's meal break, with or without `--spares`, give b
 - There's one break, for the whole crew. A second break, or staggered ones, can't be planned.
 - A break is refused if it ends more than 12 hours before the plan starts, or starts more than 12
   hours after the shift ends. A nearer one is accepted, even if its date is wrong.
+- No cell may span lines, in any of the five files, even in an ignored column. It can't be told from
+  rows that stray quotes, such as ditto marks, have joined. Quotes within one line are fine.
 - A slot that job.csv leaves out is taken to be idle, so a file that was cut short can hide a runout.
 - The line is taken to start at `--counted-at`. If it was running sooner on those counts, every
   forecast is that much too late.
@@ -97,7 +99,7 @@ Stet's libraries.
 
 **The export**
 - As many rows are read from each file as it has, not counting those whose cells are all blank. A
-  quoted cell can make one row of several lines.
+  file is only accepted if none of its cells spans lines, so no row is swallowed by another.
 - Each row of slots.csv becomes exactly one reel, forecast from its own count, its slot's picks and
   its part's reject rate.
 - Once their rows are read, slots.csv, job.csv and rejects.csv are refused if a slot or a part is
@@ -158,7 +160,6 @@ cells and the calls to the SMTP client. So these are only tested:
 - Opening the right files, reading each cell into its field, and that a well-formed file or a valid
   crew is accepted.
 - Refusing a blank name, or a spare with a blank part.
-- Refusing a file in which stray quotes have joined several rows into one.
 - Reading the command line, reading a time, and writing one in the local zone.
 - That a break within 12 hours of the plan is accepted.
 - Laying out a letter's cells as text, its opening lines (the break's too), and the reason beside an

@@ -82,14 +82,14 @@ spec fn are_on_one_line(cells: [List<u8>]) -> Bool {
 
 // Whether no row, not even the header or a blank one, takes in any of the next line.
 spec fn swallows_no_line(text: Str) -> Bool {
-  every cells in csv.table_of(csv.without_bom(text, true), ',') { are_on_one_line(cells) }
+  csv.table_of(csv.without_bom(text, true), ',').all(cells => are_on_one_line(cells))
 }
 
 // Two stray quotes, such as ditto marks, are valid CSV for one cell with all that's between them.
-// If they're on different lines, that cell has at least a whole row's commas.
+// Nothing tells that apart from a note of several lines, so both are refused.
 fn refuse_joined_rows(file: Str, line: Int, cells: [Text]) {
-  if cells.any(cell => cell.has('\n') and cell.count(",") >= cells.size - 1) {
-    fail bad_line(file, line, "a quote joins several rows into one cell")
+  if cells.any(cell => cell.has('\n') or cell.has('\r')) {
+    fail bad_line(file, line, "a quoted cell spans lines")
   }
 }
 
@@ -101,14 +101,18 @@ fn read_rows<T: csv.Csv + Owned + Trimmed>(file: Str, text: Str) -> List<Row<T>>
   {
     var reader = csv.named_reader(text, ',')
     refuse_joined_rows(file, reader.line, reader.names)
+    proof csv.table_splits_at_first_record(reader.names, csv.without_bom(text, true), ',')
     reader.rename_columns(name => unicode.trim(name).lower_ascii())
     while reader.next() {
       invariant reader.separator_byte() == ',' and not reader.is_exact()
       invariant rows.size + filled_rows(reader.remaining()) == rows_in(text)
+      invariant swallows_no_line(text)
+        == csv.table_of(reader.remaining(), ',').all(cells => are_on_one_line(cells))
+
+      refuse_joined_rows(file, reader.line, reader.row)
 
       // A spreadsheet writes a row that was cleared as a line of commas.
       if reader.row.all(cell => cell.is_blank()) { continue }
-      refuse_joined_rows(file, reader.line, reader.row)
       cells = reader.decode<T>(csv.RecordOptions { trim_cells: true }).trimmed()
       rows.push(Row { line: reader.line, cells })
     }

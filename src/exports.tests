@@ -38,12 +38,12 @@ test "a spreadsheet's export is read" {
     == reels_from()
 }
 
-type Note = plain | quoted | two_lines
+type Note = plain | quoted | like_a_row
 
 table note_cell(note: Note) -> Str {
-  :plain     => "7"
-  :quoted    => "\"8mm, 13\"\" reel\""
-  :two_lines => "\"checked\nA9,R9,9\""
+  :plain      => "7"
+  :quoted     => "\"8mm, 13\"\" reel\""
+  :like_a_row => "\"A9,R9,9,checked\""
 }
 
 data Written { remaining: Count, part: u8, note: Note, is_after_gap: Bool }
@@ -118,17 +118,33 @@ test "however many cells a line has, and however it ends, it isn't swallowed by 
   }
 }
 
-test "a cell may span lines until it has as many commas as a row" {
-  header = "slot,picks_per_board,note"
-  expect read_rows<JobRow>("job.csv", "{header}\nA1,2,\"R1,\nR2\"\nA2,1,\"R3,R4,R5\"").size == 2
-  expect read_rows<JobRow>("job.csv", "{header}\nA1,2,\"R1,\nR2,R3\"") fails BadExport {
-    message: "job.csv: a quote joins several rows into one cell, on line 2",
-  }
+test "a cell that spans lines is refused, even in an ignored column or a blank row" {
+  line_break = each("\n", "\r\n", "\r")
+  row = each("A2,1,\"R1,{line_break}R2\"", "A2,1,\"R1{line_break}\"", ",,\"{line_break}\"")
+  expect read_rows<JobRow>(
+    "job.csv",
+    "slot,picks_per_board,note\nA1,2,\"R3,R4,R5\"\n\n{row}",
+  ) fails BadExport { message: "job.csv: a quoted cell spans lines, on line 4" }
+}
+
+test "each of the five files is named if a cell in it spans lines" {
+  spans = "a quoted cell spans lines, on line 2"
+  expect problem(slots: "A1,\"R\n1\",1") == "slots.csv: {spans}"
+  expect problem(job: "\"A1\n\",2") == "job.csv: {spans}"
+  expect problem(rejects: "R1,\"0\n\"") == "rejects.csv: {spans}"
+  expect spares_problem("\"\nR1\",RES,1") == "stock.csv: {spans}"
+  expect crew_problem("Ann,\"a@x.test>\r\nDATA\",lead") == "crew.csv: {spans}"
 }
 
 test "a quote in the header doesn't hide the first row" {
   expect read_rows<JobRow>("job.csv", "slot,picks_per_board,\"\nA1,2,\"\nA2,1,") fails BadExport {
-    message: "job.csv: a quote joins several rows into one cell, on line 1",
+    message: "job.csv: a quoted cell spans lines, on line 1",
+  }
+}
+
+test "a header that spans lines is named by its own line" {
+  expect read_rows<JobRow>("job.csv", "\n\nslot,picks_per_board,\"a\nb\"\nA1,2,") fails BadExport {
+    message: "job.csv: a quoted cell spans lines, on line 3",
   }
 }
 
@@ -174,7 +190,7 @@ test "a bad cell is refused with its place" {
   expect problem(slots: "A1,R1,")
     == "slots.csv: remaining: is empty, but must be a whole number, on line 2"
   expect problem(slots: ",R1,1") == "slots.csv: slot: can't be blank, on line 2"
-  expect problem(slots: "A1,\"R\n1\",1")
+  expect problem(slots: "A1,R\u{1b}1,1")
     == "slots.csv: part: can't have a control character, on line 2"
   expect problem(job: "A1,1.5") == "job.csv: picks_per_board: must be a whole number, on line 2"
   expect problem(rejects: "R1,101")
@@ -250,7 +266,7 @@ test "an operator can't be counted twice" {
 }
 
 test "an address that can't be mailed is refused" {
-  email = each("", "ann", "a@x.test b@x.test", "\"a@x.test>\r\nDATA\"")
+  email = each("", "ann", "a@x.test b@x.test", "a@x.test>DATA")
   expect crew_problem("Ann,{email},lead")
     == "crew.csv: Ann's email isn't a valid address, on line 2"
 }

@@ -144,7 +144,7 @@ test "a bad or missing file is named" with scenarios {
 test "ditto marks in a column of notes don't take a slot off the job" with scenarios {
   with_export(() => {
     write_file("line/job.csv", "slot,picks_per_board,note\nA1,10,\"\nA2,2,\"\nA3,1,\n")
-    expect preview() == refused("job.csv: a quote joins several rows into one cell, on line 2")
+    expect preview() == refused("job.csv: a quoted cell spans lines, on line 2")
   })
 }
 
