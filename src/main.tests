@@ -396,6 +396,7 @@ data Line {
   slots: Text,
   job: Text,
   spares: Text,
+  job_columns: Text = "slot,picks_per_board",
   rejects: Text = "RES,0\nCAP,0\nLED,0",
   operators: List<Text> = ["Ann", "Bo"],
   options: Text = "--boards-per-hour 60 --counted-at 2027-01-07T06:00:00 --spares line/spares.csv",
@@ -406,7 +407,7 @@ fn Line.expect_plan(self, exit_code: u8, stdout: Str) {
   operators = @operators.map(name => "{name},{name}@x.test,operator\n").join("")
   with_export(() => {
     write_file("line/slots.csv", "slot,part,remaining\n{@slots}\n")
-    write_file("line/job.csv", "slot,picks_per_board\n{@job}\n")
+    write_file("line/job.csv", "{@job_columns}\n{@job}\n")
     write_file("line/rejects.csv", "part,reject_percent\n{@rejects}\n")
     write_file("line/spares.csv", "reel,part,remaining\n{@spares}\n")
     write_file("line/crew.csv", "name,email,role\nLee,lee@x.test,lead\n{operators}")
@@ -923,6 +924,36 @@ test "a splice is brought no further forward than it has to be" with scenarios {
     F1    P1    8 Jan 01:03:00
     F2    P2    8 Jan 01:03:00
     F4    P4    8 Jan 01:10:00
+
+    """)
+}
+
+// The job's quoted cells and the break, which is 12 hours before the plan, are both accepted.
+test "a slot with a placeholder for its count, or its spare's, is still on the job" with scenarios {
+  early = "--break-start 2027-01-06T20:30:00 --break-end 2027-01-06T21:00:00"
+  line = Line {
+    ..stocked_line("F1,P1,4294967295\nF2,P2,500\nF3,P3,30\nF4,P4,900", "R3a,P3,4294967295"),
+    job_columns: "slot,picks_per_board,note",
+    job: "F1,1,\"tray, not tape\"\nF3,1,\"7\"\" reel\"\nF4,1,",
+    options: "--boards-per-hour 60 --spares line/spares.csv {early}",
+  }
+
+  line.expect_plan(0, """
+    Splice plan for Thu 7 Jan 2027 09:00:00 UTC to 14:00:00
+    Break: 6 Jan 20:30:00 to 6 Jan 21:00:00
+
+    UNCOVERED: none
+
+    SPLICES: 1
+    From      To        Slot  Part  Runs out  New reel  Operator
+    09:22:00  09:25:00  F3    P3    09:30:00  R3a       Ann
+
+    NO SPLICE THIS SHIFT: 4
+    Slot  Part  Runs out
+    F4    P4    8 Jan 00:00:00
+    F1    P1    after 9999
+    F2    P2    not on this job
+    F3    P3    after 9999
 
     """)
 }
