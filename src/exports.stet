@@ -182,7 +182,8 @@ spec fn Export.is_reel_of(
 ) -> Bool {
   reel.slot == row.slot
     and reel.part == row.part
-    and (@is_on_job(row.slot) or (reel.runout is none and reel.supply is none))
+    and @is_on_job(row.slot) == (reel.supply is not none)
+    and (@is_on_job(row.slot) or reel.runout is none)
     and reel.feeds_from is none
     and reel.spare is none
     and every used in @job {

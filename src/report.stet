@@ -23,7 +23,8 @@ spec fn Report.shows_reel(self, row: [Text], column: Int, reel: Reel) -> Bool {
     and row[column + 1] == reel.part
     and match reel.runout {
       some(runout) => @shows_time(row[column + 2], runout)
-      none => row[column + 2] == "not on this job"
+      none if reel.supply is none => row[column + 2] == "not on this job"
+      none => row[column + 2] == "after 9999"
     }
 }
 
