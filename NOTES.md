@@ -28,6 +28,7 @@
 12. No slot gets a spare that leaves its next runout no window, while a big enough one that doesn't
     is in stock.
 13. No row of a file is ever swallowed by another.
+14. Only a slot that the job doesn't use is called "not on this job".
 
 ## Other rules
 - The line is taken to run without a stop from `--counted-at`. A stop only makes a forecast early.
@@ -48,7 +49,9 @@
   it's a link that leads out of the folder.
 - A cell spans lines if it has a line feed or a carriage return, even in the header or a blank row.
 - job.csv needn't list every slot. One that it leaves out, or that has 0 picks, runs out "not on this
-  job". So does a reel that would last past the year 9999.
+  job".
+- A reel that would last past the year 9999, in UTC, runs out "after 9999". It's listed last, among
+  the slots that aren't on the job, in slots.csv's order.
 - Slots and parts are matched exactly, apart from spaces around them. Rates have up to 6 decimals.
 - Two operators can't share a name or an address, whatever the case. A lead who also splices has a
   row for each role, and gets both mails.

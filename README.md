@@ -144,6 +144,8 @@ Stet's libraries.
 - The lead's letter has one row for each of the plan's reels, in the right section, with the plan's
   own times, spare and operator. The uncovered reels come first, and the subject says "All covered"
   only if there are none.
+- A slot with no forecast runs out `not on this job` just when the job doesn't use it. Otherwise its
+  reel outlasts the calendar, and it runs out `after 9999`.
 - An operator's letter has all of their splices and nobody else's, in the order that they begin.
 - Each letter gets one try, with its own person as the only recipient. One is only left out if it
   can't be written as a mail, or an earlier try found the relay unusable.

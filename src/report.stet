@@ -221,11 +221,13 @@ fn Report.due_columns(self) -> List<Text> {
 fn Report.splice_columns(self) -> List<Text> { window_columns + @due_columns() }
 
 fn Report.reel_cells(self, reel: Reel) -> List<Text> {
-  [
-    reel.slot,
-    reel.part,
-    if reel.runout is some(runout) { @time(runout) } else { "not on this job" },
-  ]
+  runs_out: Text = match reel.runout {
+    some(runout) => @time(runout)
+    none if reel.supply is none => "not on this job"
+    none => "after 9999"
+  }
+
+  [reel.slot, reel.part, runs_out]
 }
 
 fn Report.due_cells(self, reel: Reel) -> List<Text> {
