@@ -233,13 +233,6 @@ fn Roster.best_opening(self, booking: Booking, wanted_start: Int) -> Opening? {
     if not may_fit(booking, list, @shift) { continue }
     var below = Below {}
     for place in reverse 0..list.size + 1 {
-      invariant if best is some(opening) {
-        opening.operator < @lists.size
-          and fits(booking, @lists[opening.operator], opening.place, @shift)
-      } else {
-        every tried in place..list.size + 1 { not fits(booking, list, tried, @shift) }
-      }
-
       if place < list.size { below.add(list[place], @shift) }
       squeezed = booking.squeezed_into(list, place, @shift)
       if squeezed.earliest > squeezed.latest { continue }

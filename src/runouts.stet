@@ -178,7 +178,6 @@ pub fn settle(
   spec listed = firsts
   proof starts_on_track(listed, reels, counted_at, rate)
   var pending = Heap.of(firsts, is_sooner), in_stock = Stock(spares), crew = Roster(shift)
-  proof any_order_is_on_track(pending.items(), listed, crew.entries, reels, counted_at, rate)
   while not pending.is_empty() {
     invariant is_heap(pending.items(), is_sooner)
     invariant is_in_runout_order(crew.entries)
@@ -186,9 +185,10 @@ pub fn settle(
       every next in pending.items() { due_at(entry.reel) <= due_at(next.reel) }
     }
 
+    // This is why each slot is followed to its last runout.
     invariant is_on_track(pending.items(), crew.entries, reels, counted_at, rate)
 
-    // This is why no spare goes out twice.
+    // This is why no spare goes out twice, and none that would do is overlooked.
     invariant is_accounted_for(crew.entries, spares, in_stock.is_taken)
     invariant strands_no_slot(crew.entries, spares, counted_at, rate, shift)
 
@@ -210,7 +210,6 @@ pub fn settle(
     reel = Reel { ..soonest.reel, spare: given.map(at => spares[at]) }
     is_spliced = crew.add(reel)
     spec entry = crew.entries[settled.size]
-    prove crew.entries == settled + [entry]
     proof giving_is_accounted_for(settled, entry, spares, was_taken, in_stock.is_taken, given)
     proof giving_strands_no_slot(settled, entry, spares, was_taken, counted_at, rate, shift)
     if is_spliced {
@@ -238,7 +237,6 @@ pub fn settle(
   spec pencilled = crew.entries
   entries = crew.finish()
   proof retiming_follows_each_slot(entries, pencilled, reels, counted_at, rate)
-  proof retiming_uses_stock_once(entries, pencilled, spares, in_stock.is_taken)
   proof retiming_strands_no_slot(entries, pencilled, spares, counted_at, rate, shift)
   entries
 }

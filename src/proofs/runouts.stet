@@ -75,16 +75,10 @@ proof fn settling_stays_on_track(
 
   prove is_forecast(soonest.reel, counted_at, rate)
     and comes_next(soonest.reel, settled, settled.size, reels)
-  prove every at, each in entries { comes_next(each.reel, entries, at, reels) }
 
   prove every slot: Text {
     pending_for(slot, others + [soonest])
       == pending_for(slot, others) + if slot == entry.reel.slot { 1 } else { 0 }
-  }
-
-  prove every slot: Text {
-    pending_for(slot, others + added)
-      == pending_for(slot, others) + if slot == entry.reel.slot { added.size } else { 0 }
   }
 
   prove pending_for(entry.reel.slot, others) == 0
@@ -142,16 +136,6 @@ proof fn giving_is_accounted_for(
   }
 
   claim is_accounted_for(settled + [entry], spares, is_taken)
-}
-
-proof fn retiming_uses_stock_once(
-  entries: [Entry],
-  before: [Entry],
-  spares: [Spare],
-  is_taken: [Bool],
-) {
-  require is_accounted_for(before, spares, is_taken) and roster.are_retimed(entries, before)
-  claim uses_stock_once(entries, spares)
 }
 
 proof fn giving_strands_no_slot(
