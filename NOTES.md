@@ -68,9 +68,9 @@ With `--spares`:
 - The file is refused as the others are, so also if it has no rows. A blank reel or part, or a reel
   that's listed twice, is refused even if nothing needs it. The file may be anywhere, or be a link.
 - Runouts are settled earliest first, and a tie goes by slots.csv's order.
-- A spare is big enough if it puts the runout off by more than the splice time plus the margin. If no
-  unused one of the part is, a runout that's due is uncovered as `no spare reel`, which comes before
-  any other reason.
+- A spare is big enough if it puts the runout off by more than the splice time plus the margin. If
+  no unused one of the part is, a runout that's due is uncovered as `no spare reel`, which comes
+  before any other reason.
 - Otherwise it takes the first of them, in the file's order, with which the slot's next runout isn't
   due or has a window, or failing that the first of them all. The others stay in stock.
 - That window lies within the shift and outside the break, begins no sooner than this runout, and
@@ -82,7 +82,7 @@ With `--spares`:
   then on, a splice goes where the least margin is lost: to the first such operator in turn, as far
   down their list as it can. The next turn is the following operator's.
 - What counts is the most margin that putting it there takes from any one splice, itself included.
-  Margin that a splice has lost already doesn't count, nor does what it would lose with an idle crew.
+  Margin that a splice has lost already doesn't count, nor does what it would lose anywhere.
 - The plan is never dealt again to save a runout. A runout is fitted into any operator's list at any
   place, and the splices around it move to make room, but keep their operators and their order. So
   one can be uncovered that another dealing would cover.

@@ -61,8 +61,8 @@ and the operators' mails then say which reel to fetch:
 
 - Each runout that's due takes the first unused spare of its part that puts it off by more than the
   splice time plus the margin. The earliest runout chooses first.
-- It passes over a spare whose own splice would be due, but couldn't fit within the shift and outside
-  the break even for an idle crew. If they're all like that, it takes the first that's big enough.
+- It passes over a spare that would leave the slot's next runout due with no window, even for an
+  idle crew, because of the break or the shift's end. If they all would, it takes the first.
 - The slot's next runout is forecast from its count plus those of its spares so far, and its splice
   can't begin before the previous runout.
 - A slot is followed until a runout isn't due or is uncovered, so it may have splices and then be
@@ -86,6 +86,7 @@ To keep splices out of the crew's meal break, with or without `--spares`, give b
   hours after the shift ends. A nearer one is accepted, even if its date is wrong.
 - No cell may span lines, in any of the five files, even in an ignored column. It can't be told from
   rows that stray quotes, such as ditto marks, have joined. Quotes within one line are fine.
+- A runout past the year 9999, as from a placeholder for a count, is shown as `after 9999`.
 - A slot that job.csv leaves out is taken to be idle, so a file that was cut short can hide a runout.
 - The line is taken to start at `--counted-at`. If it was running sooner on those counts, every
   forecast is that much too late.
@@ -170,7 +171,8 @@ cells and the calls to the SMTP client. So these are only tested:
 - Without `--spares`, that no other schedule covers more reels, and that the plan keeps every margin
   if any schedule could. With it, neither is promised (see NOTES.md).
 - With `--spares`:
-  - That a runout takes the first spare that will do, and falls back on the first that's big enough.
+  - That a runout takes the first spare that leaves a window, or else the first that's big enough,
+    and has `no spare reel` only if none is.
   - That a splice keeps any margin at all. The tests let it lose margin only if it has to wait for
     the plan's start, its slot's previous runout, its operator's previous splice or the break's end.
   - That splices are dealt and placed as without the option, unless one would begin too early, and

@@ -190,7 +190,8 @@ fn Below.lost_margin(self, booking: Booking, start: Int, shift: Shift) -> Int {
 }
 
 // Returns the place that the splice would have without spares, unless that begins one too early.
-// There, it would start at `wanted_start` at the latest, or as its round does if that's later.
+// That dealing never starts a splice after both `wanted_start` and the start of its round, so if
+// this one has to wait longer, it or one above it would have begun before its previous runout.
 fn Roster.usual_opening(self, booking: Booking, wanted_start: Int) -> Opening? {
   claim if result is some(opening) {
     opening.operator < @lists.size
