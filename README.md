@@ -87,7 +87,10 @@ To keep splices out of the crew's meal break, with or without `--spares`, give b
 - No cell may span lines, in any of the five files, even in an ignored column. It can't be told from
   rows that stray quotes, such as ditto marks, have joined. Quotes within one line are fine.
 - A runout past the year 9999, as from a placeholder for a count, is shown as `after 9999`.
-- A slot that job.csv leaves out is taken to be idle, so a file that was cut short can hide a runout.
+- A file that's cut short may still be accepted, and can hide a runout. A slot that job.csv leaves
+  out is taken to be idle, and the cut can change the last number, so that 12 picks are read as 1.
+- Planning again takes new counts and a new list of spares. Otherwise the reels that were spliced
+  are shown as `already out`.
 - The line is taken to start at `--counted-at`. If it was running sooner on those counts, every
   forecast is that much too late.
 - A slow relay can deliver a list after the plan's start, and it still counts as mailed.
