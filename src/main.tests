@@ -391,43 +391,72 @@ test "a break may be 12 hours from the plan, and not a second more" with scenari
   })
 }
 
-// A line and how it's planned. Each file is given by its rows.
+// A line and how it's planned. Each file is given by its rows. Unless a test says otherwise, each
+// slot uses a part a minute with no rejects, and is counted as the plan starts.
 data Line {
   slots: Text,
-  job: Text,
-  spares: Text,
-  job_columns: Text = "slot,picks_per_board",
-  rejects: Text = "RES,0\nCAP,0\nLED,0",
-  operators: List<Text> = ["Ann", "Bo"],
-  options: Text = "--boards-per-hour 60 --counted-at 2027-01-07T06:00:00 --spares line/spares.csv",
-  shift: Text = "--start 2027-01-07T06:00:00 --shift-end 2027-01-07T14:00:00",
+  job: Text? = none,
+  rejects: Text? = none,
+  spares: Text? = none,
+  operators: List<Text> = ["Ann"],
+  boards_per_hour: Text = "60",
+  counted_at: Text? = none,
+  start: Text = "2027-01-07T09:00:00",
+  end: Text = "2027-01-07T14:00:00",
+  crew_break: (Text, Text)? = none,
 }
 
-fn Line.expect_plan(self, exit_code: u8, stdout: Str) {
+const break_at_ten: (Text, Text) = ("2027-01-07T10:00:00", "2027-01-07T10:30:00")
+
+// Returns a row for each name in this column of slots.csv, with the same number for them all.
+fn Line.same_for_each(self, column: Size, number: Int) -> Text {
+  rows = @slots.lines().map(row => "{row.split(',').list()[column]},{number}")
+  Set.of(rows).keys().join("\n")
+}
+
+fn Line.write_files(self) {
+  job = @job else @same_for_each(0, 1)
+  rejects = @rejects else @same_for_each(1, 0)
   operators = @operators.map(name => "{name},{name}@x.test,operator\n").join("")
-  with_export(() => {
-    write_file("line/slots.csv", "slot,part,remaining\n{@slots}\n")
-    write_file("line/job.csv", "{@job_columns}\n{@job}\n")
-    write_file("line/rejects.csv", "part,reject_percent\n{@rejects}\n")
-    write_file("line/spares.csv", "reel,part,remaining\n{@spares}\n")
-    write_file("line/crew.csv", "name,email,role\nLee,lee@x.test,lead\n{operators}")
-    expect run_command("line {@options} {@shift} --dry-run") == CommandResult { exit_code, stdout }
-  })
-}
-
-fn busy_line(more: Str = "") -> Line {
-  Line {
-    slots: "F01,RES-10K,4200\nF02,CAP-100N,3000\nF03,MCU,1400\nF04,LED,50",
-    job: "F01,30\nF02,6\nF03,1",
-    spares: "R7,RES-10K,10000\nC1,CAP-100N,10000\nR2,RES-10K,10000\nR9,RES-10K,10000\nR4,RES-10K,10000",
-    rejects: "RES-10K,0.8\nCAP-100N,1.2\nMCU,0.05",
-    options: "--boards-per-hour 120 --counted-at 2027-01-07T05:50:00 {more}",
+  write_file("line/slots.csv", "slot,part,remaining\n{@slots}\n")
+  write_file("line/job.csv", "slot,picks_per_board\n{job}\n")
+  write_file("line/rejects.csv", "part,reject_percent\n{rejects}\n")
+  write_file("line/crew.csv", "name,email,role\nLee,lee@x.test,lead\n{operators}")
+  if @spares is some(rows) {
+    write_file("line/spares.csv", "reel,part,remaining\n{rows}\n")
   }
 }
 
+fn Line.preview(self) -> CommandResult {
+  var command = "line --dry-run --boards-per-hour {@boards_per_hour}"
+  command += " --counted-at {@counted_at else @start} --start {@start} --shift-end {@end}"
+  if @spares is not none { command += " --spares line/spares.csv" }
+  if @crew_break is some((start, end)) { command += " --break-start {start} --break-end {end}" }
+  run_command(command)
+}
+
+fn Line.expect_plan(self, exit_code: u8, stdout: Str) {
+  with_export(() => {
+    @write_files()
+    expect @preview() == CommandResult { exit_code, stdout }
+  })
+}
+
+const six_oclock = "2027-01-07T06:00:00"
+
+const busy_line = Line {
+  slots: "F01,RES-10K,4200\nF02,CAP-100N,3000\nF03,MCU,1400\nF04,LED,50",
+  job: "F01,30\nF02,6\nF03,1",
+  rejects: "RES-10K,0.8\nCAP-100N,1.2\nMCU,0.05",
+  spares: "R7,RES-10K,10000\nC1,CAP-100N,10000\nR2,RES-10K,10000\nR9,RES-10K,10000\nR4,RES-10K,10000",
+  operators: ["Ann", "Bo"],
+  boards_per_hour: "120",
+  counted_at: "2027-01-07T05:50:00",
+  start: six_oclock,
+}
+
 test "a busy slot gets a splice for each reel" with scenarios {
-  line = busy_line("--spares line/spares.csv")
-  line.expect_plan(0, """
+  busy_line.expect_plan(0, """
     Splice plan for Thu 7 Jan 2027 06:00:00 UTC to 14:00:00
 
     UNCOVERED: none
@@ -454,6 +483,8 @@ test "a spare goes to the slot that runs out first, or is listed first" with sce
     slots: "B,RES,240\nA,RES,120\nC,CAP,600",
     job: "A,1\nB,1\nC,1",
     spares: "R1,RES,120\nR2,RES,1000",
+    operators: ["Ann", "Bo"],
+    start: six_oclock,
   }
 
   line.expect_plan(1, """
@@ -481,7 +512,7 @@ test "a spare that's too small for one slot is kept for another" with scenarios 
     slots: "A,RES,600\nB,RES,450",
     job: "A,10\nB,1",
     spares: "R0,RES,0\nX1,OTHER,900\nR1,RES,80\nR2,RES,5000",
-    operators: ["Ann"],
+    start: six_oclock,
   }
 
   line.expect_plan(0, """
@@ -506,9 +537,8 @@ test "a missing spare is the first reason, and a runout with no time still takes
     with scenarios {
   line = Line {
     slots: "A,RES,2\nB,CAP,0\nC,RES,60",
-    job: "A,1\nB,1\nC,1",
     spares: "R1,RES,100\nR2,RES,500",
-    operators: ["Ann"],
+    start: six_oclock,
   }
 
   line.expect_plan(1, """
@@ -533,9 +563,8 @@ test "a missing spare is the first reason, and a runout with no time still takes
 test "a splice that has to wait lets a less urgent one go first" with scenarios {
   line = Line {
     slots: "A,RES,477\nB,CAP,505",
-    job: "A,1\nB,1",
     spares: "R1,RES,23\nR2,RES,1000\nC1,CAP,1000",
-    operators: ["Ann"],
+    start: six_oclock,
   }
 
   line.expect_plan(0, """
@@ -559,7 +588,13 @@ test "a splice that has to wait lets a less urgent one go first" with scenarios 
 
 test "a spare is passed over if it would need a splice too near the end of the shift"
     with scenarios {
-  line = Line { slots: "A,RES,478", job: "A,1", spares: "R1,RES,22\nR2,RES,1000" }
+  line = Line {
+    slots: "A,RES,478",
+    spares: "R1,RES,22\nR2,RES,1000",
+    operators: ["Ann", "Bo"],
+    start: six_oclock,
+  }
+
   line.expect_plan(0, """
     Splice plan for Thu 7 Jan 2027 06:00:00 UTC to 14:00:00
 
@@ -578,7 +613,13 @@ test "a spare is passed over if it would need a splice too near the end of the s
 
 test "a runout is uncovered if its reel starts feeding too near the end of the shift"
     with scenarios {
-  line = Line { slots: "A,RES,478", job: "A,1", spares: "R1,RES,22\nR2,RES,23" }
+  line = Line {
+    slots: "A,RES,478",
+    spares: "R1,RES,22\nR2,RES,23",
+    operators: ["Ann", "Bo"],
+    start: six_oclock,
+  }
+
   line.expect_plan(1, """
     Splice plan for Thu 7 Jan 2027 06:00:00 UTC to 14:00:00
 
@@ -596,8 +637,7 @@ test "a runout is uncovered if its reel starts feeding too near the end of the s
 }
 
 test "spares are only used if they're asked for" with scenarios {
-  line = busy_line()
-  line.expect_plan(0, """
+  plan = """
     Splice plan for Thu 7 Jan 2027 06:00:00 UTC to 14:00:00
     Only the first runout of each slot is planned.
 
@@ -613,25 +653,21 @@ test "spares are only used if they're asked for" with scenarios {
     F03   MCU   17:29:30
     F04   LED   not on this job
 
-    """)
-}
+    """
 
-const lunch = "--break-start 2027-01-07T10:00:00 --break-end 2027-01-07T10:30:00"
-
-// Each slot uses a part a minute, and is counted as the plan starts.
-fn lunch_line(slots: Str, start: Str = "09:00:00", end: Str = "2027-01-07T14:00:00") -> Line {
-  Line {
-    slots,
-    job: slots.lines().map(row => "{row.cut(',').0},1").join("\n"),
-    spares: "",
-    rejects: "RES,0\nCAP,0\nLED,0\nMCU,0\nFET,0",
-    options: "--boards-per-hour 60 {lunch}",
-    shift: "--counted-at 2027-01-07T{start} --start 2027-01-07T{start} --shift-end {end}",
-  }
+  with_export(() => {
+    busy_line.write_files()
+    expect Line { ..busy_line, spares: none }.preview() == CommandResult { stdout: plan }
+  })
 }
 
 test "a splice that would fall in the break ends as it starts" with scenarios {
-  line = lunch_line("F1,RES,40\nF2,CAP,80\nF3,LED,120\nF4,MCU,900")
+  line = Line {
+    slots: "F1,RES,40\nF2,CAP,80\nF3,LED,120\nF4,MCU,900",
+    operators: ["Ann", "Bo"],
+    crew_break: break_at_ten,
+  }
+
   line.expect_plan(0, """
     Splice plan for Thu 7 Jan 2027 09:00:00 UTC to 14:00:00
     Only the first runout of each slot is planned.
@@ -654,8 +690,9 @@ test "a splice that would fall in the break ends as it starts" with scenarios {
 
 test "a splice may touch either end of the break" with scenarios {
   line = Line {
-    ..lunch_line("F1,RES,65\nF2,CAP,66\nF3,LED,97\nF4,MCU,98"),
+    slots: "F1,RES,65\nF2,CAP,66\nF3,LED,97\nF4,MCU,98",
     operators: ["Ann", "Bo", "Cy", "Di"],
+    crew_break: break_at_ten,
   }
 
   line.expect_plan(0, """
@@ -678,7 +715,13 @@ test "a splice may touch either end of the break" with scenarios {
 }
 
 test "a plan that starts in the break waits for its end, with the usual reasons" with scenarios {
-  line = lunch_line("F1,RES,0\nF2,CAP,2\nF3,LED,15\nF4,MCU,23\nF5,FET,24", "10:10:00")
+  line = Line {
+    slots: "F1,RES,0\nF2,CAP,2\nF3,LED,15\nF4,MCU,23\nF5,FET,24",
+    operators: ["Ann", "Bo"],
+    start: "2027-01-07T10:10:00",
+    crew_break: break_at_ten,
+  }
+
   line.expect_plan(1, """
     Splice plan for Thu 7 Jan 2027 10:10:00 UTC to 14:00:00
     Only the first runout of each slot is planned.
@@ -702,9 +745,11 @@ test "a plan that starts in the break waits for its end, with the usual reasons"
 
 test "the break puts off no later runout" with scenarios {
   line = Line {
-    ..lunch_line("F1,RES,70", end: "2027-01-07T12:00:00"),
+    slots: "F1,RES,70",
     spares: "R1,RES,80\nR2,RES,200",
-    options: "--boards-per-hour 60 --spares line/spares.csv {lunch}",
+    operators: ["Ann", "Bo"],
+    end: "2027-01-07T12:00:00",
+    crew_break: break_at_ten,
   }
 
   line.expect_plan(0, """
@@ -726,7 +771,7 @@ test "the break puts off no later runout" with scenarios {
 }
 
 test "a break that's over is still shown" with scenarios {
-  line = Line { ..lunch_line("F1,RES,40", "11:00:00"), operators: ["Ann"] }
+  line = Line { slots: "F1,RES,40", start: "2027-01-07T11:00:00", crew_break: break_at_ten }
   line.expect_plan(0, """
     Splice plan for Thu 7 Jan 2027 11:00:00 UTC to 14:00:00
     Only the first runout of each slot is planned.
@@ -745,9 +790,10 @@ test "a break that's over is still shown" with scenarios {
 
 test "a break may run past the end of a night shift" with scenarios {
   line = Line {
-    ..lunch_line("F1,RES,500", "22:00:00", "2027-01-08T06:00:00"),
-    operators: ["Ann"],
-    options: "--boards-per-hour 60 --break-start 2027-01-08T05:45:00 --break-end 2027-01-08T06:15:00",
+    slots: "F1,RES,500",
+    start: "2027-01-07T22:00:00",
+    end: "2027-01-08T06:00:00",
+    crew_break: ("2027-01-08T05:45:00", "2027-01-08T06:15:00"),
   }
 
   line.expect_plan(0, """
@@ -766,18 +812,8 @@ test "a break may run past the end of a night shift" with scenarios {
     """)
 }
 
-fn stocked_line(slots: Str, spares: Str) -> Line {
-  Line {
-    ..lunch_line(slots),
-    spares,
-    rejects: "P1,0\nP2,0\nP3,0\nP4,0",
-    operators: ["Ann"],
-    options: "--boards-per-hour 60 --spares line/spares.csv {lunch}",
-  }
-}
-
 test "a spare is passed over if it would need a splice in the break" with scenarios {
-  line = stocked_line("F1,P1,59", "R1a,P1,15\nR1b,P1,900")
+  line = Line { slots: "F1,P1,59", spares: "R1a,P1,15\nR1b,P1,900", crew_break: break_at_ten }
   line.expect_plan(0, """
     Splice plan for Thu 7 Jan 2027 09:00:00 UTC to 14:00:00
     Break: 10:00:00 to 10:30:00
@@ -799,11 +835,10 @@ test "a spare is passed over if it would need a splice in the break" with scenar
 // is passed over and then used.
 test "any window will do for a spare, and if none leaves one the first is taken" with scenarios {
   line = Line {
-    ..stocked_line(
-      "F1,P1,57\nF2,P2,58\nF3,P3,70",
-      "R1a,P1,12\nR1b,P1,900\nR2a,P2,20\nR2b,P2,25\nR3a,P3,23\nR3b,P3,24\nR3c,P3,900",
-    ),
+    slots: "F1,P1,57\nF2,P2,58\nF3,P3,70",
+    spares: "R1a,P1,12\nR1b,P1,900\nR2a,P2,20\nR2b,P2,25\nR3a,P3,23\nR3b,P3,24\nR3c,P3,900",
     operators: ["Ann", "Bo", "Cy"],
+    crew_break: break_at_ten,
   }
 
   line.expect_plan(1, """
@@ -833,10 +868,12 @@ test "any window will do for a spare, and if none leaves one the first is taken"
 
 // F2's splice for 10:00 has already lost some margin, but F3's takes no more by going ahead of it.
 test "a splice goes where it costs no margin, which leaves time for another" with scenarios {
-  line = stocked_line(
-    "F1,P1,51\nF2,P2,51\nF3,P3,48\nF4,P4,57",
-    "R1a,P1,9\nR1b,P1,900\nR2a,P2,9\nR2b,P2,900\nR3a,P3,16\nR3b,P3,900\nR4a,P4,12\nR4b,P4,900",
-  )
+  line = Line {
+    slots: "F1,P1,51\nF2,P2,51\nF3,P3,48\nF4,P4,57",
+    spares: "R1a,P1,9\nR1b,P1,900\nR2a,P2,9\nR2b,P2,900\nR3a,P3,16\nR3b,P3,900\nR4a,P4,12\nR4b,P4,900",
+    crew_break: break_at_ten,
+  }
+
   line.expect_plan(0, """
     Splice plan for Thu 7 Jan 2027 09:00:00 UTC to 14:00:00
     Break: 10:00:00 to 10:30:00
@@ -867,11 +904,8 @@ test "a splice goes where it costs no margin, which leaves time for another" wit
 test "a splice keeps its margin if its operator is idle at a time that costs nothing"
     with scenarios {
   line = Line {
-    ..stocked_line(
-      "F1,P1,51\nF2,P2,51\nF3,P3,48",
-      "R1a,P1,9\nR1b,P1,900\nR2a,P2,9\nR2b,P2,900\nR3a,P3,16\nR3b,P3,900",
-    ),
-    options: "--boards-per-hour 60 --spares line/spares.csv",
+    slots: "F1,P1,51\nF2,P2,51\nF3,P3,48",
+    spares: "R1a,P1,9\nR1b,P1,900\nR2a,P2,9\nR2b,P2,900\nR3a,P3,16\nR3b,P3,900",
   }
 
   line.expect_plan(0, """
@@ -898,10 +932,12 @@ test "a splice keeps its margin if its operator is idle at a time that costs not
 }
 
 test "a splice is brought no further forward than it has to be" with scenarios {
-  line = stocked_line(
-    "F1,P1,54\nF2,P2,54\nF3,P3,47\nF4,P4,70",
-    "R1a,P1,9\nR1b,P1,900\nR2a,P2,9\nR2b,P2,900\nR3a,P3,9\nR3b,P3,900\nR4a,P4,900",
-  )
+  line = Line {
+    slots: "F1,P1,54\nF2,P2,54\nF3,P3,47\nF4,P4,70",
+    spares: "R1a,P1,9\nR1b,P1,900\nR2a,P2,9\nR2b,P2,900\nR3a,P3,9\nR3b,P3,900\nR4a,P4,900",
+    crew_break: break_at_ten,
+  }
+
   line.expect_plan(0, """
     Splice plan for Thu 7 Jan 2027 09:00:00 UTC to 14:00:00
     Break: 10:00:00 to 10:30:00
@@ -928,19 +964,15 @@ test "a splice is brought no further forward than it has to be" with scenarios {
     """)
 }
 
-// The job's quoted cells and the break, which is 12 hours before the plan, are both accepted.
 test "a slot with a placeholder for its count, or its spare's, is still on the job" with scenarios {
-  early = "--break-start 2027-01-06T20:30:00 --break-end 2027-01-06T21:00:00"
   line = Line {
-    ..stocked_line("F1,P1,4294967295\nF2,P2,500\nF3,P3,30\nF4,P4,900", "R3a,P3,4294967295"),
-    job_columns: "slot,picks_per_board,note",
-    job: "F1,1,\"tray, not tape\"\nF3,1,\"7\"\" reel\"\nF4,1,",
-    options: "--boards-per-hour 60 --spares line/spares.csv {early}",
+    slots: "F1,P1,4294967295\nF2,P2,500\nF3,P3,30\nF4,P4,900",
+    job: "F1,1\nF3,1\nF4,1",
+    spares: "R3a,P3,4294967295",
   }
 
   line.expect_plan(0, """
     Splice plan for Thu 7 Jan 2027 09:00:00 UTC to 14:00:00
-    Break: 6 Jan 20:30:00 to 6 Jan 21:00:00
 
     UNCOVERED: none
 
@@ -954,6 +986,38 @@ test "a slot with a placeholder for its count, or its spare's, is still on the j
     F1    P1    after 9999
     F2    P2    not on this job
     F3    P3    after 9999
+
+    """)
+}
+
+test "quotes within one line are accepted" with scenarios {
+  with_export(() => {
+    notes = "A1,10,\"tray, not tape\"\nA2,2,\"7\"\" reel\"\nA3,1,"
+    write_file("line/job.csv", "slot,picks_per_board,note\n{notes}\n")
+    expect preview() == CommandResult { stdout: whole_plan }
+  })
+}
+
+test "a break on the day before is shown with its date" with scenarios {
+  line = Line {
+    slots: "F1,P1,30",
+    spares: "R1,P1,900",
+    crew_break: ("2027-01-06T20:30:00", "2027-01-06T21:00:00"),
+  }
+
+  line.expect_plan(0, """
+    Splice plan for Thu 7 Jan 2027 09:00:00 UTC to 14:00:00
+    Break: 6 Jan 20:30:00 to 6 Jan 21:00:00
+
+    UNCOVERED: none
+
+    SPLICES: 1
+    From      To        Slot  Part  Runs out  New reel  Operator
+    09:22:00  09:25:00  F1    P1    09:30:00  R1        Ann
+
+    NO SPLICE THIS SHIFT: 1
+    Slot  Part  Runs out
+    F1    P1    8 Jan 00:30:00
 
     """)
 }
