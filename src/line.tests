@@ -15,6 +15,7 @@ pub data Line {
   start: Text = "2027-01-07T09:00:00",
   end: Text = "2027-01-07T14:00:00",
   crew_break: (Text, Text)? = none,
+  spans: Text = "",  // Any of --splice-time, --margin and --handover.
 }
 
 pub const break_at_ten: (Text, Text) = ("2027-01-07T10:00:00", "2027-01-07T10:30:00")
@@ -39,7 +40,7 @@ pub fn Line.write_files(self) {
 }
 
 pub fn Line.preview(self) -> CommandResult {
-  var command = "line --dry-run --boards-per-hour {@boards_per_hour}"
+  var command = "line --dry-run --boards-per-hour {@boards_per_hour} {@spans}"
   command += " --counted-at {@counted_at else @start} --start {@start} --shift-end {@end}"
   if @spares is not none { command += " --spares line/spares.csv" }
   if @crew_break is some((start, end)) { command += " --break-start {start} --break-end {end}" }

@@ -69,6 +69,28 @@ test "an uncovered reel makes it exit with 1" with scenarios {
   })
 }
 
+test "with no operators, each reel that's due is uncovered for its own reason" with scenarios {
+  line = Line { slots: "F1,P1,0\nF2,P2,3\nF3,P3,330\nF4,P4,331", operators: [] }
+
+  line.expect_plan(1, """
+    Splice plan for Thu 7 Jan 2027 09:00:00 UTC to 14:00:00
+    Only the first runout of each slot is planned.
+
+    UNCOVERED: 3
+    Slot  Part  Runs out  Why
+    F1    P1    09:00:00  already out
+    F2    P2    09:03:00  too soon to splice
+    F3    P3    14:30:00  no operator is free in time
+
+    SPLICES: none
+
+    NO SPLICE THIS SHIFT: 1
+    Slot  Part  Runs out
+    F4    P4    14:31:00
+
+    """)
+}
+
 test "a slot with a placeholder for its count, or its spare's, is still on the job" with scenarios {
   line = Line {
     slots: "F1,P1,4294967295\nF2,P2,500\nF3,P3,30\nF4,P4,900",
@@ -122,12 +144,70 @@ test "a night shift is planned in real time, and shown in local time" with scena
   })
 }
 
+test "a spreadsheet's export is planned, with a lead who also splices" with scenarios {
+  line = Line { slots: "F1,P1,40\nF2,P2,40" }
+  slots = [
+    "\u{feff}Remaining, Slot ,Feeder,PART",
+    " 40 ,F1,8mm,\"P1\"",
+    ",,,",
+    "40,F2\u{a0},\"12mm, 7\"\" reel\",P2",
+  ]
+
+  crew = [
+    "name,email,role",
+    "Lee,lee@example.com,operator",
+    "Lee,lee@example.com,lead",
+    "Ann,ann@example.com,operator",
+  ]
+
+  plan = """
+    Splice plan for Thu 7 Jan 2027 09:00:00 UTC to 14:00:00
+    Only the first runout of each slot is planned.
+
+    UNCOVERED: none
+
+    SPLICES: 2
+    From      To        Slot  Part  Runs out  Operator
+    09:32:00  09:35:00  F1    P1    09:40:00  Lee
+    09:32:00  09:35:00  F2    P2    09:40:00  Ann
+
+    NO SPLICE THIS SHIFT: none
+
+    """
+
+  with_export(() => {
+    line.write_files()
+    write_file("line/slots.csv", slots.join("\r\n") + "\r\n")
+    write_file("line/crew.csv", crew.join("\r\n") + "\r\n")
+    expect line.preview() == CommandResult { stdout: plan }
+  })
+}
+
 test "a bad or missing file is named" with scenarios {
   with_export(() => {
     write_file("line/rejects.csv", "part,reject_percent\nR1,1\n")
     expect preview() == refused("slots.csv: part C1 isn't in rejects.csv, on line 3")
     remove_file("line/job.csv")
     expect preview() == refused("\"line/job.csv\": no such file or folder")
+  })
+}
+
+test "a part that the job uses needs a reject rate" with scenarios {
+  line = Line { slots: "F1,P1,40\nF2,P2,80", rejects: "P1,0" }
+  with_export(() => {
+    line.write_files()
+    expect line.preview() == refused("slots.csv: part P2 isn't in rejects.csv, on line 3")
+  })
+}
+
+test "two operators can't share an address, whatever its case" with scenarios {
+  line = Line { slots: "F1,P1,40\nF2,P2,40" }
+  operators = "Ann,ann@example.com,operator\nAnnie,ANN@example.com,operator"
+  with_export(() => {
+    line.write_files()
+    write_file("line/crew.csv", "name,email,role\nLee,lee@example.com,lead\n{operators}\n")
+    expect line.preview()
+      == refused("crew.csv: Annie has the same name or email as another operator, on line 4")
   })
 }
 

@@ -254,6 +254,33 @@ test "any window will do for a spare, and if none leaves one the first is taken"
 
 // Where a splice goes.
 
+test "a backlog is done most urgent first, as without spares" with scenarios {
+  line = Line {
+    slots: "F1,P1,10\nF2,P2,10\nF3,P3,10",
+    spares: "R1,P1,900\nR2,P2,900\nR3,P3,900",
+    spans: "--margin 360s",
+  }
+
+  line.expect_plan(0, """
+    Splice plan for Thu 7 Jan 2027 09:00:00 UTC to 14:00:00
+
+    UNCOVERED: none
+
+    SPLICES: 3
+    From      To        Slot  Part  Runs out  New reel  Operator
+    09:00:00  09:03:00  F1    P1    09:10:00  R1        Ann
+    09:03:00  09:06:00  F2    P2    09:10:00  R2        Ann
+    09:06:00  09:09:00  F3    P3    09:10:00  R3        Ann
+
+    NO SPLICE THIS SHIFT: 3
+    Slot  Part  Runs out
+    F1    P1    8 Jan 00:10:00
+    F2    P2    8 Jan 00:10:00
+    F3    P3    8 Jan 00:10:00
+
+    """)
+}
+
 test "a splice that has to wait lets a less urgent one go first" with scenarios {
   line = Line {
     slots: "A,RES,477\nB,CAP,505",
@@ -374,6 +401,35 @@ test "a splice is brought no further forward than it has to be" with scenarios {
     F1    P1    8 Jan 01:03:00
     F2    P2    8 Jan 01:03:00
     F4    P4    8 Jan 01:10:00
+
+    """)
+}
+
+test "a splice follows the break if a more urgent one has the last window before it"
+    with scenarios {
+  line = Line {
+    slots: "F1,P1,57\nF2,P2,55",
+    spares: "R1a,P1,37\nR1b,P1,900\nR2a,P2,42\nR2b,P2,900",
+    crew_break: break_at_ten,
+  }
+
+  line.expect_plan(0, """
+    Splice plan for Thu 7 Jan 2027 09:00:00 UTC to 14:00:00
+    Break: 10:00:00 to 10:30:00
+
+    UNCOVERED: none
+
+    SPLICES: 4
+    From      To        Slot  Part  Runs out  New reel  Operator
+    09:46:00  09:49:00  F2    P2    09:55:00  R2a       Ann
+    09:49:00  09:52:00  F1    P1    09:57:00  R1a       Ann
+    09:57:00  10:00:00  F1    P1    10:34:00  R1b       Ann
+    10:30:00  10:33:00  F2    P2    10:37:00  R2b       Ann
+
+    NO SPLICE THIS SHIFT: 2
+    Slot  Part  Runs out
+    F1    P1    8 Jan 01:34:00
+    F2    P2    8 Jan 01:37:00
 
     """)
 }
