@@ -69,7 +69,7 @@ and the operators' mails then say which reel to fetch:
   uncovered.
 
 ### Keeping the break free
-To keep splices out of the crew's meal break, with or without `--spares`, give both of its times:
+To keep splices out of the crew's break, with or without `--spares`, give both of its times:
 
     --break-start 2027-01-07T10:00 --break-end 2027-01-07T10:30
 

@@ -87,7 +87,7 @@ spec fn swallows_no_line(text: Str) -> Bool {
 
 // Two stray quotes, such as ditto marks, are valid CSV for one cell with all that's between them.
 // Nothing tells that apart from a note of several lines, so both are refused.
-fn refuse_joined_rows(file: Str, line: Int, cells: [Text]) {
+fn refuse_multiline_cells(file: Str, line: Int, cells: [Text]) {
   if cells.any(cell => cell.has('\n') or cell.has('\r')) {
     fail bad_line(file, line, "a quoted cell spans lines")
   }
@@ -100,7 +100,7 @@ fn read_rows<T: csv.Csv + Owned + Trimmed>(file: Str, text: Str) -> List<Row<T>>
   var rows = List<Row<T>>()
   {
     var reader = csv.named_reader(text, ',')
-    refuse_joined_rows(file, reader.line, reader.names)
+    refuse_multiline_cells(file, reader.line, reader.names)
     proof csv.table_splits_at_first_record(reader.names, csv.without_bom(text, true), ',')
     reader.rename_columns(name => unicode.trim(name).lower_ascii())
     while reader.next() {
@@ -109,7 +109,7 @@ fn read_rows<T: csv.Csv + Owned + Trimmed>(file: Str, text: Str) -> List<Row<T>>
       invariant swallows_no_line(text)
         == csv.table_of(reader.remaining(), ',').all(cells => are_on_one_line(cells))
 
-      refuse_joined_rows(file, reader.line, reader.row)
+      refuse_multiline_cells(file, reader.line, reader.row)
 
       // A spreadsheet writes a row that was cleared as a line of commas.
       if reader.row.all(cell => cell.is_blank()) { continue }
@@ -301,6 +301,7 @@ fn spares_of(file: Str, rows: [Row<SpareRow>]) -> List<Spare> {
     }
   }
 
+  // Nothing looks a spare up by name, but building the index refuses one that's listed twice.
   _ = index_rows(file, rows, row => row.reel)
   rows.map(row => Spare {
     name: row.cells.reel,

@@ -77,7 +77,7 @@ fn Options.start_time(self, now: Moment, local: Zone) -> Time {
   Time((now + notice).seconds().round_up(60))
 }
 
-fn Options.meal(self, plan_start: Time, shift_end: Time, local: Zone) -> Break? {
+fn Options.crew_break(self, plan_start: Time, shift_end: Time, local: Zone) -> Break? {
   if @break_start is none and @break_end is none { return none }
   start_text = @break_start else fail BadOption { message: "a break needs a --break-start too" }
   end_text = @break_end else fail BadOption { message: "a break needs a --break-end too" }
@@ -120,18 +120,18 @@ pub fn Options.timing(self, operators: Size, now: Moment, local: Zone) -> (Time,
 
   // There's a break just when either option is given, and it has the times of both.
   claim if succeeds {
-    match result.1.meal {
-      some(meal) => @break_start is some(start)
+    match result.1.crew_break {
+      some(crew_break) => @break_start is some(start)
         and @break_end is some(end)
-        and meal.start == local_time.parse(start, local)
-        and meal.end == local_time.parse(end, local)
+        and crew_break.start == local_time.parse(start, local)
+        and crew_break.end == local_time.parse(end, local)
       none => @break_start is none and @break_end is none
     }
   }
 
   // No plan is made around another day's break.
-  claim if succeeds and result.1.meal is some(meal) {
-    result.1.start - meal.end <= 12 * 3600 and meal.start - result.1.end <= 12 * 3600
+  claim if succeeds and result.1.crew_break is some(crew_break) {
+    result.1.start - crew_break.end <= 12 * 3600 and crew_break.start - result.1.end <= 12 * 3600
   }
 
   // A plan that's mailed doesn't start before it was made, though a slow relay can still be late.
@@ -164,7 +164,7 @@ pub fn Options.timing(self, operators: Size, now: Moment, local: Zone) -> (Time,
     splice_time: @splice_time.seconds(),
     margin: @margin.seconds(),
     handover: @handover.seconds(),
-    meal: @meal(start, end, local),
+    crew_break: @crew_break(start, end, local),
   }
 
   (counted_at, shift)

@@ -14,9 +14,9 @@ pub data Shift {
   end: Time,
   operators: Size,
   splice_time: Seconds,
-  margin: Seconds,      // How long before its runout a splice should end, if there's room.
-  handover: Seconds,    // The next shift can't be counted on for this long after `end`.
-  meal: Break? = none,  // This may be partly or wholly outside the shift.
+  margin: Seconds,            // How long before its runout a splice should end, if there's room.
+  handover: Seconds,          // The next shift can't be counted on for this long after `end`.
+  crew_break: Break? = none,  // This may be partly or wholly outside the shift.
 } where start < end, splice_time > 0
 
 // What a slot feeds from until one runout. Only a plan with spares has several for a slot.
@@ -73,13 +73,15 @@ pub spec fn is_early_enough(end: Int, reel: Reel, shift: Shift) -> Bool {
 
 // Whether a splice that starts at this time is over when the break starts, or waits for its end.
 pub spec fn avoids_break(start: Int, shift: Shift) -> Bool {
-  if shift.meal is some(meal) { start + shift.splice_time <= meal.start or start >= meal.end }
+  if shift.crew_break is some(crew_break) {
+    start + shift.splice_time <= crew_break.start or start >= crew_break.end
+  }
 }
 
 // Whether nobody is at work on this entry for any second of the break.
 spec fn leaves_break_free(entry: Entry, shift: Shift) -> Bool {
-  if entry.outcome is :splice(splice) and shift.meal is some(meal) {
-    every second in meal.start..meal.end { not (splice.start <= second < splice.end) }
+  if entry.outcome is :splice(splice) and shift.crew_break is some(crew_break) {
+    every second in crew_break.start..crew_break.end { not (splice.start <= second < splice.end) }
   }
 }
 
@@ -124,9 +126,9 @@ spec fn splice_count(entries: [Entry]) -> Int {
 // break come after it.
 spec fn time_after(rounds: Int, shift: Shift) -> Int {
   opaque
-  if shift.meal is some(meal) and shift.start < meal.end {
-    ahead = max(meal.start - shift.start, 0) / shift.splice_time
-    if rounds > ahead { return meal.end + (rounds - ahead) * shift.splice_time }
+  if shift.crew_break is some(crew_break) and shift.start < crew_break.end {
+    ahead = max(crew_break.start - shift.start, 0) / shift.splice_time
+    if rounds > ahead { return crew_break.end + (rounds - ahead) * shift.splice_time }
   }
 
   shift.start + rounds * shift.splice_time
@@ -145,12 +147,16 @@ proof fn rounds_follow_on(done: Int, shift: Shift) {
 
 // The nearest starts that avoid the break, from this one on and up to this one.
 pub spec fn first_clear_start(start: Int, shift: Shift) -> Int {
-  if shift.meal is some(meal) and not avoids_break(start, shift) { meal.end } else { start }
+  if shift.crew_break is some(crew_break) and not avoids_break(start, shift) {
+    crew_break.end
+  } else {
+    start
+  }
 }
 
 pub spec fn last_clear_start(start: Int, shift: Shift) -> Int {
-  if shift.meal is some(meal) and not avoids_break(start, shift) {
-    meal.start - shift.splice_time
+  if shift.crew_break is some(crew_break) and not avoids_break(start, shift) {
+    crew_break.start - shift.splice_time
   } else {
     start
   }
@@ -205,9 +211,9 @@ pub spec fn makes_way_for_break(
   entries: [Entry],
   shift: Shift,
 ) -> Bool {
-  meal = shift.meal else return false
-  first_end = meal.end + shift.splice_time
-  splice.end == meal.start
+  crew_break = shift.crew_break else return false
+  first_end = crew_break.end + shift.splice_time
+  splice.end == crew_break.start
     and (not keeps_margin((first_end + 59) / 60 * 60, reel, shift)
       or shift.end < first_end
       or any entry in entries {
@@ -254,21 +260,23 @@ pub fn Shift.wanted_end(self, reel: Reel) -> Int {
 
 // Returns the break, if a splice that starts at this time would have any of its window in it.
 fn Shift.break_hit_by(self, start: Int) -> Break? {
-  meal = try @meal
-  if meal.start - @splice_time < start < meal.end { meal } else { none }
+  crew_break = try @crew_break
+  if crew_break.start - @splice_time < start < crew_break.end { crew_break } else { none }
 }
 
 // Returns the first start, from this one on, that keeps a splice out of the break.
 pub fn Shift.put_off(self, start: Int) -> Int {
-  if @break_hit_by(start) is some(meal) { meal.end } else { start }
+  if @break_hit_by(start) is some(crew_break) { crew_break.end } else { start }
 }
 
 // Returns the last start, up to this one, that keeps a splice out of the break.
 pub fn Shift.brought_forward(self, start: Int) -> Int {
-  if @break_hit_by(start) is some(meal) { meal.start - @splice_time } else { start }
+  if @break_hit_by(start) is some(crew_break) { crew_break.start - @splice_time } else { start }
 }
 
-pub fn Shift.is_after_break(self, start: Int) -> Bool { @meal is some(meal) and start >= meal.end }
+pub fn Shift.is_after_break(self, start: Int) -> Bool {
+  @crew_break is some(crew_break) and start >= crew_break.end
+}
 
 // Deals the reels to the operators in turn, a round at a time with no gap but the break, and skips
 // any that would be too late. As all splices take the same time, no plan covers more if the reels

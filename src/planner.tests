@@ -84,42 +84,45 @@ test "a splice isn't postponed past the end of the shift" {
   expect summary([7800], long_shift) == ["s0 by 0 5820-6000"]
 }
 
-const with_meal = Shift { ..long_shift, meal: Break { start: 1800, end: 3600 } }
+const with_break = Shift { ..long_shift, crew_break: Break { start: 1800, end: 3600 } }
 
 test "a splice may end just as the break starts, or begin just as it ends" {
-  expect summary([2100, 4080], with_meal) == ["s0 by 0 1620-1800", "s1 by 0 3600-3780"]
+  expect summary([2100, 4080], with_break) == ["s0 by 0 1620-1800", "s1 by 0 3600-3780"]
 }
 
 test "a splice that would fall in the break, wholly or partly, is brought forward" {
-  expect summary([each(2160, 3000, 4079)], with_meal) == ["s0 by 0 1620-1800"]
+  expect summary([each(2160, 3000, 4079)], with_break) == ["s0 by 0 1620-1800"]
 }
 
 test "a splice that's brought forward ends as the break starts, even off the whole minute" {
-  expect summary([3000], Shift { ..long_shift, meal: Break { start: 1830, end: 3600 } })
+  expect summary([3000], Shift { ..long_shift, crew_break: Break { start: 1830, end: 3600 } })
     == ["s0 by 0 1650-1830"]
 }
 
 test "an operator's earlier splices make way for one that's brought forward" {
-  expect summary([2100, 3000], with_meal) == ["s0 by 0 1440-1620", "s1 by 0 1620-1800"]
+  expect summary([2100, 3000], with_break) == ["s0 by 0 1440-1620", "s1 by 0 1620-1800"]
 }
 
 test "a splice that the next one or the shift's end pushes into the break is brought forward" {
-  expect summary([4140, 4140], with_meal) == ["s0 by 0 1620-1800", "s1 by 0 3660-3840"]
-  expect summary([5000], Shift { ..with_meal, end: 3779 }) == ["s0 by 0 1620-1800"]
+  expect summary([4140, 4140], with_break) == ["s0 by 0 1620-1800", "s1 by 0 3660-3840"]
+  expect summary([5000], Shift { ..with_break, end: 3779 }) == ["s0 by 0 1620-1800"]
 }
 
 test "a splice that can't be brought forward follows the break, or else is uncovered" {
-  expect summary([3000, 3780, 3781, 4000], Shift { ..with_meal, start: 1500 })
+  expect summary([3000, 3780, 3781, 4000], Shift { ..with_break, start: 1500 })
     == ["s0 by 0 1620-1800", "s1 uncovered", "s2 by 0 3600-3780", "s3 by 0 3780-3960"]
 }
 
 test "a break that takes the whole shift leaves every reel that's due uncovered" {
-  expect summary([7000, 8000], Shift { ..long_shift, meal: Break { start: 0, end: last_time } })
-    == ["s0 uncovered", "s1 not due"]
+  expect summary([7000, 8000], Shift {
+    ..long_shift,
+    crew_break: Break { start: 0, end: last_time },
+  }) == ["s0 uncovered", "s1 not due"]
 }
 
 fn is_during_break(end: Int, shift: Shift) -> Bool {
-  shift.meal is some(meal) and max(end - shift.splice_time, meal.start) < min(end, meal.end)
+  shift.crew_break is some(crew_break)
+    and max(end - shift.splice_time, crew_break.start) < min(end, crew_break.end)
 }
 
 // Tries every reel as every operator's next splice, and returns the most that can be done in time.
@@ -144,7 +147,7 @@ type Tick = Int where 0 <= it <= 9
 type Few = Int where 1 <= it <= 3
 
 // The pair is the break's start and its length, in ticks of this many seconds.
-fn meal_of(ticks: (Tick, Few), seconds: Int) -> Break? {
+fn break_of(ticks: (Tick, Few), seconds: Int) -> Break? {
   (start, length) = ticks
   Break { start: start * seconds, end: (start + length) * seconds }
 }
@@ -153,10 +156,10 @@ test "no schedule covers more reels" (
   runouts: [Tick; 5],
   operators: Few,
   splice_time: Few,
-  meal_ticks: (Tick, Few),
+  break_ticks: (Tick, Few),
 ) {
-  meal = each(none, meal_of(meal_ticks, 1))
-  shift = Shift { start: 1, end: 7, operators, splice_time, margin: 0, handover: 2, meal }
+  crew_break = each(none, break_of(break_ticks, 1))
+  shift = Shift { start: 1, end: 7, operators, splice_time, margin: 0, handover: 2, crew_break }
   plan = Plan(reels_of(runouts.map(runout => some(Time(runout)))), shift)
   expect plan.entries.count(entry => entry.outcome is :splice(_))
     == most_covered(runouts.map(runout => Int(runout)), List.filled(operators, 1), shift)
@@ -168,7 +171,7 @@ test "if any schedule keeps every margin, the plan does" (
   operators: Few,
   splice_ticks: Few,
   margin_ticks: Few,
-  meal_ticks: (Tick, Few),
+  break_ticks: (Tick, Few),
 ) {
   shift = Shift {
     start: 50,
@@ -177,7 +180,7 @@ test "if any schedule keeps every margin, the plan does" (
     splice_time: splice_ticks * 50,
     margin: margin_ticks * 50,
     handover: 1000,
-    meal: each(none, meal_of(meal_ticks, 50)),
+    crew_break: each(none, break_of(break_ticks, 50)),
   }
 
   runouts = ticks.map(tick => (tick + 3) * 50)
@@ -195,10 +198,10 @@ test "if any schedule keeps every margin, the plan does" (
 test "a break that no splice would fall in changes nothing" (
   ticks: List<Tick>,
   operators: Few,
-  meal_ticks: (Tick, Few),
+  break_ticks: (Tick, Few),
 ) {
   shift = Shift { start: 150, end: 750, operators, splice_time: 50, margin: 50, handover: 100 }
-  broken = Shift { ..shift, meal: meal_of(meal_ticks, 90) }
+  broken = Shift { ..shift, crew_break: break_of(break_ticks, 90) }
   reels = reels_of(ticks.map(tick => some(Time(tick * 100))))
   usual = Plan(reels, shift).entries
   is_hit =

@@ -178,8 +178,8 @@ pub fn Report.for_operator(self, operator: Size) -> Letter {
 }
 
 fn Report.with_break_line(self, opening: Str) -> Text {
-  meal = @plan.shift.meal else return opening
-  "{opening}\nBreak: {@time(meal.start)} to {@time(meal.end)}"
+  crew_break = @plan.shift.crew_break else return opening
+  "{opening}\nBreak: {@time(crew_break.start)} to {@time(crew_break.end)}"
 }
 
 // Returns the splices in the order that they begin.

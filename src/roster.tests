@@ -71,37 +71,41 @@ test "with no operators, every reel that's due is uncovered" {
   expect summary([(none, 7800), (none, 7801)], shift_of(0)) == ["uncovered", "not due"]
 }
 
-fn with_meal(operators: Size) -> Shift {
-  Shift { ..shift_of(operators), meal: Break { start: 1800, end: 3600 } }
+fn with_break(operators: Size) -> Shift {
+  Shift { ..shift_of(operators), crew_break: Break { start: 1800, end: 3600 } }
 }
 
 test "a splice is only brought forward as far as its slot's previous runout" {
-  expect summary([(1620, 3900)], with_meal(1)) == ["by 0 1620-1800"]
-  expect summary([(1621, 3900)], with_meal(1)) == ["by 0 3600-3780"]
-  expect summary([(1621, 3780)], with_meal(1)) == ["uncovered"]
+  expect summary([(1620, 3900)], with_break(1)) == ["by 0 1620-1800"]
+  expect summary([(1621, 3900)], with_break(1)) == ["by 0 3600-3780"]
+  expect summary([(1621, 3780)], with_break(1)) == ["uncovered"]
 }
 
 test "a splice leaves its turn, or its place in the list, to be brought forward" {
-  expect summary([(1620, 3000), (none, 3000), (1620, 3900)], with_meal(2))
+  expect summary([(1620, 3000), (none, 3000), (1620, 3900)], with_break(2))
     == ["by 0 1620-1800", "by 1 1440-1620", "by 1 1620-1800"]
-  expect summary([(1620, 3000), (none, 3900)], with_meal(1)) == ["by 0 1620-1800", "by 0 1440-1620"]
+  expect summary([(1620, 3000), (none, 3900)], with_break(1))
+    == ["by 0 1620-1800", "by 0 1440-1620"]
 }
 
 test "a splice is brought forward past one that has to follow the break" {
-  expect summary([(2000, 3800), (1620, each(4050, 4200))], with_meal(1))
+  expect summary([(2000, 3800), (1620, each(4050, 4200))], with_break(1))
     == ["by 0 3600-3780", "by 0 1620-1800"]
 }
 
 test "margin that the break costs a splice anyway doesn't put it ahead of a more urgent one" {
-  expect summary([(2000, 3990), (2000, 4020)], with_meal(1)) == ["by 0 3600-3780", "by 0 3780-3960"]
+  expect summary([(2000, 3990), (2000, 4020)], with_break(1))
+    == ["by 0 3600-3780", "by 0 3780-3960"]
 }
 
 test "a splice isn't pushed past the break to bring a less urgent one forward" {
-  expect summary([(1600, 3800), (1441, 4000)], with_meal(1)) == ["by 0 1620-1800", "by 0 3600-3780"]
+  expect summary([(1600, 3800), (1441, 4000)], with_break(1))
+    == ["by 0 1620-1800", "by 0 3600-3780"]
 }
 
 test "a splice is brought forward even if that costs more margin than following the break" {
-  expect summary([(1500, 2000), (1380, 4070)], with_meal(1)) == ["by 0 1560-1740", "by 0 1380-1560"]
+  expect summary([(1500, 2000), (1380, 4070)], with_break(1))
+    == ["by 0 1560-1740", "by 0 1380-1560"]
 }
 
 type Tick = Int where 0 <= it <= 14
@@ -114,10 +118,10 @@ test "splices are dealt and placed as without spares, unless one would begin too
   operators: Few,
   splice_ticks: Few,
   margin_ticks: Few,
-  meal_start: Tick,
-  meal_ticks: Few,
+  break_start: Tick,
+  break_ticks: Few,
 ) {
-  meal = Break { start: meal_start * 40, end: meal_start * 40 + max(meal_ticks * 45, 1) }
+  crew_break = Break { start: break_start * 40, end: break_start * 40 + max(break_ticks * 45, 1) }
   shift = Shift {
     start: 50,
     end: 500,
@@ -125,7 +129,7 @@ test "splices are dealt and placed as without spares, unless one would begin too
     splice_time: max(splice_ticks * 50, 25),
     margin: margin_ticks * 50,
     handover: 150,
-    meal: each(none, some(meal)),
+    crew_break: each(none, some(crew_break)),
   }
 
   var usual = Plan(reels_of(ticks.map(((tick, _)) => (none, tick * 50))), shift).entries
@@ -143,8 +147,8 @@ fn soonest_starts(list: [Reel], shift: Shift) -> List<Int> {
   var starts = List<Int>(), free_at: Int = shift.start
   for reel in list {
     var start = max(free_at, reel.feeds_from else 0)
-    if shift.meal is some(meal) and start + shift.splice_time > meal.start {
-      start = max(start, meal.end)
+    if shift.crew_break is some(crew_break) and start + shift.splice_time > crew_break.start {
+      start = max(start, crew_break.end)
     }
 
     starts.push(start)
@@ -165,10 +169,10 @@ fn cost_of(reel: Reel, list: [Reel], place: Size, shift: Shift) -> (Bool, Int)? 
   for at, start in soonest_starts(longer, shift) {
     runout = longer[at].runout else panic("the reel runs out")
     if start + shift.splice_time > min(runout - 1, shift.end) { return none }
-    if shift.meal is some(meal) and start >= meal.end {
-      if at != place and before[at] < meal.end { return none }
+    if shift.crew_break is some(crew_break) and start >= crew_break.end {
+      if at != place and before[at] < crew_break.end { return none }
       if at == place {
-        is_put_off = shift.wanted_end(reel) - shift.splice_time < meal.end
+        is_put_off = shift.wanted_end(reel) - shift.splice_time < crew_break.end
       }
     }
 
@@ -214,7 +218,7 @@ fn model_lists(reels: [Reel], shift: Shift) -> List<List<Reel>> {
 // Most reels only just have room for their margins, so that some splices lose a part of theirs.
 test "each splice goes where it takes the least margin, of all the places that it could" {
   var rng = random.new(each(0..2000))
-  meal_start = rng.below(40) * 30
+  break_start = rng.below(40) * 30
   shift = Shift {
     start: rng.below(4) * 100,
     end: 1200,
@@ -222,7 +226,10 @@ test "each splice goes where it takes the least margin, of all the places that i
     splice_time: 60 + rng.below(3) * 25,
     margin: rng.below(5) * 80,
     handover: 600,
-    meal: each(none, some(Break { start: meal_start, end: meal_start + 1 + rng.below(300) })),
+    crew_break: each(none, some(Break {
+      start: break_start,
+      end: break_start + 1 + rng.below(300),
+    })),
   }
 
   runouts = List.filled_by(rng.below(16), _ => Time(200 + rng.below(60) * 20)).sorted()

@@ -109,7 +109,8 @@ fn expect_settled(plan: Plan, reels: [Reel], spares: [Spare]) {
 }
 
 fn is_during_break(end: Int, shift: Shift) -> Bool {
-  shift.meal is some(meal) and max(end - shift.splice_time, meal.start) < min(end, meal.end)
+  shift.crew_break is some(crew_break)
+    and max(end - shift.splice_time, crew_break.start) < min(end, crew_break.end)
 }
 
 // Checks that the break or a splice is in everyone's way, for each window between these times.
@@ -145,13 +146,15 @@ fn expect_well_placed(plan: Plan) {
       next_start = own.map(other => Int(other.start)).filter(start => start >= splice.end).min()
       usual_end = min(wanted_end, next_start else shift.end)
       cant_be_sooner = splice.start == soonest
-        or splice.start == shift.meal?.end
+        or splice.start == shift.crew_break?.end
         or own.any(other => other.end == splice.start)
-      is_brought_forward = splice.end == shift.meal?.start and is_during_break(usual_end, shift)
+      is_brought_forward =
+        splice.end == shift.crew_break?.start and is_during_break(usual_end, shift)
       expect cant_be_sooner or splice.end <= with_margin
       expect is_brought_forward or splice.end >= usual_end
-      if shift.meal is some(meal) and wanted_end - shift.splice_time < meal.end <= splice.start {
-        expect_nobody_free(lists, soonest, meal.start, shift)
+      if shift.crew_break is some(crew_break)
+          and wanted_end - shift.splice_time < crew_break.end <= splice.start {
+        expect_nobody_free(lists, soonest, crew_break.start, shift)
       }
     } else if entry.reel.spare is not none {
       expect_nobody_free(lists, soonest, min(runout - 1, shift.end), shift)
@@ -182,9 +185,9 @@ test "on a crowded line, the spares and the splices follow the rules" {
     handover: rng.below(3) * 150,
   }
 
-  meal_start = rng.below(65) * 10
-  meal = Break { start: meal_start, end: meal_start + 1 + rng.below(150) }
-  for shift in [usual, Shift { ..usual, meal }] {
+  break_start = rng.below(65) * 10
+  crew_break = Break { start: break_start, end: break_start + 1 + rng.below(150) }
+  for shift in [usual, Shift { ..usual, crew_break }] {
     plan = Plan.with_spares(reels, spares, 0, boards_per_hour, shift)
     expect_settled(plan, reels, spares)
     expect_well_placed(plan)

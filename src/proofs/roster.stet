@@ -176,10 +176,14 @@ spec fn is_placed(at: Int, list: [Booking], entries: [Entry], shift: Shift) -> B
     and (every later in at + 1..list.size { splice.end <= start_at(later, list, entries, shift) })
     and (splice.end == start_at(at + 1, list, entries, shift)
       or not keeps_margin(splice.end - splice.end % 60 + 60, entry.reel, shift)
-      or (shift.meal is some(meal)
-        and splice.end == meal.start
-        and (start_at(at + 1, list, entries, shift) < meal.end + shift.splice_time
-          or not keeps_margin((meal.end + shift.splice_time + 59) / 60 * 60, entry.reel, shift))))
+      or (shift.crew_break is some(crew_break)
+        and splice.end == crew_break.start
+        and (start_at(at + 1, list, entries, shift) < crew_break.end + shift.splice_time
+          or not keeps_margin(
+            (crew_break.end + shift.splice_time + 59) / 60 * 60,
+            entry.reel,
+            shift,
+          ))))
 }
 
 spec fn is_all_placed(list: [Booking], entries: [Entry], shift: Shift) -> Bool {
