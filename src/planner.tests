@@ -1,5 +1,7 @@
+import ./shifts { is_during_break, shift_with_break, usual_shift }
+
 // Its margin is so long that every splice is done as early as it can be.
-fn shift_of(operators: Size) -> Shift {
+fn hurried_shift(operators: Size) -> Shift {
   Shift { start: 0, end: 1000, operators, splice_time: 100, margin: 2000, handover: 200 }
 }
 
@@ -18,111 +20,95 @@ fn summary(runouts: [Time?], shift: Shift) -> List<Text> {
 }
 
 test "the operators take turns, starting with the most urgent reel" {
-  expect summary([900, 300, 500], shift_of(2))
+  expect summary([900, 300, 500], hurried_shift(2))
     == ["s1 by 0 0-100", "s2 by 1 0-100", "s0 by 0 100-200"]
 }
 
 test "a splice has to end before the runout, and not at it" {
-  expect summary([100], shift_of(1)) == ["s0 uncovered"]
-  expect summary([101], shift_of(1)) == ["s0 by 0 0-100"]
+  expect summary([100], hurried_shift(1)) == ["s0 uncovered"]
+  expect summary([101], hurried_shift(1)) == ["s0 by 0 0-100"]
 }
 
 test "of reels that compete, the first to run out is covered, and a tie goes by the export" {
-  expect summary([150, 120, 120, 201], shift_of(1))
+  expect summary([150, 120, 120, 201], hurried_shift(1))
     == ["s1 by 0 0-100", "s2 uncovered", "s0 uncovered", "s3 by 0 100-200"]
 }
 
 test "a reel that ran out before the shift is uncovered" {
-  expect summary([400], Shift { ..shift_of(3), start: 500 }) == ["s0 uncovered"]
+  expect summary([400], Shift { ..hurried_shift(3), start: 500 }) == ["s0 uncovered"]
 }
 
 test "with no operators, every reel that's due is uncovered" {
-  expect summary([900, 5000], shift_of(0)) == ["s0 uncovered", "s1 not due"]
+  expect summary([900, 5000], hurried_shift(0)) == ["s0 uncovered", "s1 not due"]
 }
 
 test "a reel that runs out during the handover is this shift's job" {
-  expect summary([none, 1201, 1200], shift_of(1)) == ["s2 by 0 0-100", "s1 not due", "s0 not due"]
+  expect summary([none, 1201, 1200], hurried_shift(1))
+    == ["s2 by 0 0-100", "s1 not due", "s0 not due"]
 }
 
 test "nobody splices after the shift ends" {
-  expect summary([1200, 1200], Shift { ..shift_of(1), start: 850 })
+  expect summary([1200, 1200], Shift { ..hurried_shift(1), start: 850 })
     == ["s0 by 0 850-950", "s1 uncovered"]
 }
 
-test "no reels make an empty plan" { expect summary([], shift_of(2)).is_empty() }
-
-const long_shift = Shift {
-  start: 0,
-  end: 6000,
-  operators: 1,
-  splice_time: 180,
-  margin: 300,
-  handover: 1800,
-}
+test "no reels make an empty plan" { expect summary([], hurried_shift(2)).is_empty() }
 
 test "a splice waits until the last whole minute that leaves the margin" {
-  expect summary([3000], long_shift) == ["s0 by 0 2520-2700"]
-  expect summary([3059], long_shift) == ["s0 by 0 2520-2700"]
-  expect summary([3000], Shift { ..long_shift, margin: 0 }) == ["s0 by 0 2760-2940"]
+  expect summary([3000], usual_shift(1)) == ["s0 by 0 2520-2700"]
+  expect summary([3059], usual_shift(1)) == ["s0 by 0 2520-2700"]
+  expect summary([3000], Shift { ..usual_shift(1), margin: 0 }) == ["s0 by 0 2760-2940"]
 }
 
 test "a splice only makes way for the same operator's next one" {
-  expect summary([3000, 3000], long_shift) == ["s0 by 0 2340-2520", "s1 by 0 2520-2700"]
-  expect summary([3000, 3000], Shift { ..long_shift, operators: 2 })
-    == ["s0 by 0 2520-2700", "s1 by 1 2520-2700"]
+  expect summary([3000, 3000], usual_shift(1)) == ["s0 by 0 2340-2520", "s1 by 0 2520-2700"]
+  expect summary([3000, 3000], usual_shift(2)) == ["s0 by 0 2520-2700", "s1 by 1 2520-2700"]
 }
 
 test "the margin is given up before a reel is" {
-  expect summary([200, 400], long_shift) == ["s0 by 0 0-180", "s1 by 0 180-360"]
+  expect summary([200, 400], usual_shift(1)) == ["s0 by 0 0-180", "s1 by 0 180-360"]
 }
 
 test "a margin is kept off the whole minute, if that's all the room there is" {
-  expect summary([500], Shift { ..long_shift, start: 10 }) == ["s0 by 0 10-190"]
+  expect summary([500], Shift { ..usual_shift(1), start: 10 }) == ["s0 by 0 10-190"]
 }
 
 test "a splice isn't postponed past the end of the shift" {
-  expect summary([7800], long_shift) == ["s0 by 0 5820-6000"]
+  expect summary([7800], usual_shift(1)) == ["s0 by 0 5820-6000"]
 }
 
-const with_break = Shift { ..long_shift, crew_break: Break { start: 1800, end: 3600 } }
-
 test "a splice may end just as the break starts, or begin just as it ends" {
-  expect summary([2100, 4080], with_break) == ["s0 by 0 1620-1800", "s1 by 0 3600-3780"]
+  expect summary([2100, 4080], shift_with_break(1)) == ["s0 by 0 1620-1800", "s1 by 0 3600-3780"]
 }
 
 test "a splice that would fall in the break, wholly or partly, is brought forward" {
-  expect summary([each(2160, 3000, 4079)], with_break) == ["s0 by 0 1620-1800"]
+  expect summary([each(2160, 3000, 4079)], shift_with_break(1)) == ["s0 by 0 1620-1800"]
 }
 
 test "a splice that's brought forward ends as the break starts, even off the whole minute" {
-  expect summary([3000], Shift { ..long_shift, crew_break: Break { start: 1830, end: 3600 } })
+  expect summary([3000], Shift { ..usual_shift(1), crew_break: Break { start: 1830, end: 3600 } })
     == ["s0 by 0 1650-1830"]
 }
 
 test "an operator's earlier splices make way for one that's brought forward" {
-  expect summary([2100, 3000], with_break) == ["s0 by 0 1440-1620", "s1 by 0 1620-1800"]
+  expect summary([2100, 3000], shift_with_break(1)) == ["s0 by 0 1440-1620", "s1 by 0 1620-1800"]
 }
 
 test "a splice that the next one or the shift's end pushes into the break is brought forward" {
-  expect summary([4140, 4140], with_break) == ["s0 by 0 1620-1800", "s1 by 0 3660-3840"]
-  expect summary([5000], Shift { ..with_break, end: 3779 }) == ["s0 by 0 1620-1800"]
+  expect summary([4140, 4140], shift_with_break(1)) == ["s0 by 0 1620-1800", "s1 by 0 3660-3840"]
+  expect summary([5000], Shift { ..shift_with_break(1), end: 3779 }) == ["s0 by 0 1620-1800"]
 }
 
 test "a splice that can't be brought forward follows the break, or else is uncovered" {
-  expect summary([3000, 3780, 3781, 4000], Shift { ..with_break, start: 1500 })
+  expect summary([3000, 3780, 3781, 4000], Shift { ..shift_with_break(1), start: 1500 })
     == ["s0 by 0 1620-1800", "s1 uncovered", "s2 by 0 3600-3780", "s3 by 0 3780-3960"]
 }
 
 test "a break that takes the whole shift leaves every reel that's due uncovered" {
   expect summary([7000, 8000], Shift {
-    ..long_shift,
+    ..usual_shift(1),
     crew_break: Break { start: 0, end: last_time },
   }) == ["s0 uncovered", "s1 not due"]
-}
-
-fn is_during_break(end: Int, shift: Shift) -> Bool {
-  shift.crew_break is some(crew_break)
-    and max(end - shift.splice_time, crew_break.start) < min(end, crew_break.end)
 }
 
 // Tries every reel as every operator's next splice, and returns the most that can be done in time.

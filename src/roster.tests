@@ -1,11 +1,8 @@
 import random
 import ./forecast { Time }
 import ./planner { Break, Plan }
+import ./shifts { shift_with_break, usual_shift }
 import ./stock { Spare }
-
-fn shift_of(operators: Size) -> Shift {
-  Shift { start: 0, end: 6000, operators, splice_time: 180, margin: 300, handover: 1800 }
-}
 
 // Each pair is a slot's previous runout and its next.
 fn reels_of(runouts: [(Time?, Time)]) -> List<Reel> {
@@ -30,81 +27,80 @@ fn summary(runouts: [(Time?, Time)], shift: Shift) -> List<Text> {
 }
 
 test "a splice may begin at its slot's previous runout, and no sooner" {
-  expect summary([(5820, 7000)], shift_of(2)) == ["by 0 5820-6000"]
-  expect summary([(5821, 7000)], shift_of(2)) == ["uncovered"]
+  expect summary([(5820, 7000)], usual_shift(2)) == ["by 0 5820-6000"]
+  expect summary([(5821, 7000)], usual_shift(2)) == ["uncovered"]
 }
 
 test "a splice that has to wait leaves the whole minute, and keeps its margin" {
-  expect summary([(2530, 3020)], shift_of(1)) == ["by 0 2530-2710"]
+  expect summary([(2530, 3020)], usual_shift(1)) == ["by 0 2530-2710"]
 }
 
 test "a less urgent splice goes first, if the other has to wait" {
-  expect summary([(5820, 7000), (none, 7100)], shift_of(1)) == ["by 0 5820-6000", "by 0 5640-5820"]
-  expect summary([(2500, 3000), (none, 3000)], shift_of(1)) == ["by 0 2520-2700", "by 0 2340-2520"]
+  expect summary([(5820, 7000), (none, 7100)], usual_shift(1))
+    == ["by 0 5820-6000", "by 0 5640-5820"]
+  expect summary([(2500, 3000), (none, 3000)], usual_shift(1))
+    == ["by 0 2520-2700", "by 0 2340-2520"]
 }
 
 test "a splice leaves its turn for an operator who has room" {
-  expect summary([(5820, 7000), (none, 7000), (5820, 7000), (5820, 7000)], shift_of(2))
+  expect summary([(5820, 7000), (none, 7000), (5820, 7000), (5820, 7000)], usual_shift(2))
     == ["by 0 5820-6000", "by 1 5640-5820", "by 1 5820-6000", "uncovered"]
 }
 
 test "a margin is only given up if no operator can keep it" {
-  expect summary([(2500, 3000), (none, 3000), (2500, 3000)], shift_of(2))
+  expect summary([(2500, 3000), (none, 3000), (2500, 3000)], usual_shift(2))
     == ["by 0 2520-2700", "by 1 2340-2520", "by 1 2520-2700"]
-  expect summary([(2500, 3000), (2500, 3000)], shift_of(1)) == ["by 0 2500-2680", "by 0 2680-2860"]
+  expect summary([(2500, 3000), (2500, 3000)], usual_shift(1))
+    == ["by 0 2500-2680", "by 0 2680-2860"]
 }
 
 // Going last costs the third 300 seconds of margin. Going first would cost nobody more than 180.
 test "a crowded start is dealt as usual, though going out of order would take less margin" {
-  expect summary([(none, 600), (none, 600), (none, 600)], Shift { ..shift_of(1), margin: 360 })
+  expect summary([(none, 600), (none, 600), (none, 600)], Shift { ..usual_shift(1), margin: 360 })
     == ["by 0 0-180", "by 0 180-360", "by 0 360-540"]
 }
 
 test "a reel that has no spare takes nobody's time" {
   reels = reels_of([(none, 200), (none, 200)])
-  expect dealt([Reel { ..reels[0], spare: none }, reels[1]], shift_of(1))
+  expect dealt([Reel { ..reels[0], spare: none }, reels[1]], usual_shift(1))
       .map(entry => entry.outcome)
     == [:uncovered, :splice(Splice { operator: 0, start: 0, end: 180 })]
 }
 
 test "with no operators, every reel that's due is uncovered" {
-  expect summary([(none, 7800), (none, 7801)], shift_of(0)) == ["uncovered", "not due"]
-}
-
-fn with_break(operators: Size) -> Shift {
-  Shift { ..shift_of(operators), crew_break: Break { start: 1800, end: 3600 } }
+  expect summary([(none, 7800), (none, 7801)], usual_shift(0)) == ["uncovered", "not due"]
 }
 
 test "a splice is only brought forward as far as its slot's previous runout" {
-  expect summary([(1620, 3900)], with_break(1)) == ["by 0 1620-1800"]
-  expect summary([(1621, 3900)], with_break(1)) == ["by 0 3600-3780"]
-  expect summary([(1621, 3780)], with_break(1)) == ["uncovered"]
+  expect summary([(1620, 3900)], shift_with_break(1)) == ["by 0 1620-1800"]
+  expect summary([(1621, 3900)], shift_with_break(1)) == ["by 0 3600-3780"]
+  expect summary([(1621, 3780)], shift_with_break(1)) == ["uncovered"]
 }
 
 test "a splice leaves its turn, or its place in the list, to be brought forward" {
-  expect summary([(1620, 3000), (none, 3000), (1620, 3900)], with_break(2))
+  expect summary([(1620, 3000), (none, 3000), (1620, 3900)], shift_with_break(2))
     == ["by 0 1620-1800", "by 1 1440-1620", "by 1 1620-1800"]
-  expect summary([(1620, 3000), (none, 3900)], with_break(1))
+  expect summary([(1620, 3000), (none, 3900)], shift_with_break(1))
     == ["by 0 1620-1800", "by 0 1440-1620"]
 }
 
 test "a splice is brought forward past one that has to follow the break" {
-  expect summary([(2000, 3800), (1620, each(4050, 4200))], with_break(1))
+  expect summary([(2000, 3800), (1620, each(4050, 4200))], shift_with_break(1))
     == ["by 0 3600-3780", "by 0 1620-1800"]
 }
 
 test "margin that the break costs a splice anyway doesn't put it ahead of a more urgent one" {
-  expect summary([(2000, 3990), (2000, 4020)], with_break(1))
+  expect summary([(2000, 3990), (2000, 4020)], shift_with_break(1))
     == ["by 0 3600-3780", "by 0 3780-3960"]
 }
 
 test "a splice isn't pushed past the break to bring a less urgent one forward" {
-  expect summary([(1600, 3800), (1441, 4000)], with_break(1))
+  expect summary([(1600, 3800), (1441, 4000)], shift_with_break(1))
     == ["by 0 1620-1800", "by 0 3600-3780"]
 }
 
 test "a splice is brought forward even if that costs more margin than following the break" {
-  expect summary([(1500, 2000), (1380, 4070)], with_break(1))
+  expect summary([(1500, 2000), (1380, 4070)], shift_with_break(1))
     == ["by 0 1560-1740", "by 0 1380-1560"]
 }
 
@@ -172,7 +168,8 @@ fn cost_of(reel: Reel, list: [Reel], place: Size, shift: Shift) -> (Bool, Int)? 
     if shift.crew_break is some(crew_break) and start >= crew_break.end {
       if at != place and before[at] < crew_break.end { return none }
       if at == place {
-        is_put_off = shift.wanted_end(reel) - shift.splice_time < crew_break.end
+        wanted_end = (runout - max(shift.margin, 1)).floor_div(60) * 60
+        is_put_off = wanted_end - shift.splice_time < crew_break.end
       }
     }
 

@@ -1,6 +1,7 @@
 import random
 import ./forecast { Percent, Supply }
 import ./planner { Break, Plan, Splice }
+import ./shifts { is_during_break }
 
 // The line is counted at time 0, and makes a board every 20 seconds.
 const boards_per_hour = 180
@@ -106,11 +107,6 @@ fn expect_settled(plan: Plan, reels: [Reel], spares: [Spare]) {
   }
 
   expect open.is_empty()
-}
-
-fn is_during_break(end: Int, shift: Shift) -> Bool {
-  shift.crew_break is some(crew_break)
-    and max(end - shift.splice_time, crew_break.start) < min(end, crew_break.end)
 }
 
 // Checks that the break or a splice is in everyone's way, for each window between these times.
