@@ -4,7 +4,7 @@ import csv
 import smtp
 import unicode
 import ./forecast { BoardsPerHour, Count, Percent, Supply, Time }
-import ./planner { Reel }
+import ./reel { Reel }
 import ./runouts
 import ./stock { Spare }
 

@@ -7,8 +7,8 @@ import zone { Zone }
 import ./forecast { BoardsPerHour, Time }
 import ./local_time
 import ./password
-import ./planner { Break, Seconds, Shift }
 import ./relay { Encryption, Login, Relay }
+import ./shift { Break, Seconds, Shift }
 
 // Without --start, the crew gets this long to read their lists before the first splice.
 const notice = 2m

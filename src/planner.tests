@@ -1,4 +1,4 @@
-import ./shifts { is_during_break, shift_with_break, usual_shift }
+import ./shift { Break, is_during_break, shift_with_break, usual_shift }
 
 // Its margin is so long that every splice is done as early as it can be.
 fn hurried_shift(operators: Size) -> Shift {
@@ -193,33 +193,4 @@ test "a break that no splice would fall in changes nothing" (
   is_hit =
     usual.any(entry => entry.outcome is :splice(splice) and is_during_break(splice.end, broken))
   expect (Plan(reels, broken).entries == usual) == not is_hit
-}
-
-// Returns when each reel runs out, at a board a minute.
-fn runouts_with(supply: Supply, spares: [Int]) -> List<Time?> {
-  var reel = Reel { slot: "s", part: "p", runout: supply.runout(0, 60), supply }
-  var runouts = List.filled(1, reel.runout)
-  for remaining in spares {
-    next = reel.followed_by(Spare { name: "r", part: "p", remaining }, 0, 60)
-    expect next.feeds_from == reel.runout
-    runouts.push(next.runout)
-    reel = next
-  }
-
-  runouts
-}
-
-test "parts that are left over carry on to the next reel, less their rejects" {
-  expect runouts_with(Supply { remaining: 7, picks_per_board: 4, rejects: 0 }, [7, 2])
-    == [60, 180, 240]
-  expect runouts_with(Supply { remaining: 15, picks_per_board: 1, rejects: 10 }, [15])
-    == [13 * 60, 27 * 60]
-}
-
-test "the largest spares don't overflow" {
-  most = Int.max_value()
-  expect runouts_with(Supply { remaining: most, picks_per_board: most, rejects: 0 }, [most, most])
-    == [60, 120, 180]
-  expect runouts_with(Supply { remaining: 5, picks_per_board: 1, rejects: 0 }, [most])
-    == [300, none]
 }

@@ -6,7 +6,9 @@ import ./exports { Crew }
 import ./forecast { Time }
 import ./letter { Letter, Section }
 import ./local_time
-import ./planner { Entry, Plan, Reel, Splice }
+import ./planner { Plan }
+import ./reel { Reel }
+import ./schedule { Entry, Splice }
 
 // The plan numbers its operators by their places in the crew.
 pub data Report { plan: Plan, crew: Crew, zone: Zone }

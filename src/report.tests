@@ -1,5 +1,5 @@
 import smtp
-import ./planner { Shift }
+import ./shift { Shift }
 
 const six_oclock = 1_799_301_600  // On 7 January 2027, in UTC.
 

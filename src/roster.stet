@@ -2,10 +2,12 @@
 part proofs/roster
 
 import ./forecast { last_time }
-import ./planner {
-  Entry, Outcome, Reel, Shift, Splice, avoids_break, first_clear_start, is_called_away,
-  is_early_enough, is_in_time, keeps_margin, last_clear_start, makes_way_for_break,
+import ./reel { Reel }
+import ./schedule {
+  Entry, Outcome, Splice, is_called_away, is_early_enough, is_in_time, keeps_margin,
+  makes_way_for_break,
 }
+import ./shift { Shift, avoids_break, first_clear_start, last_clear_start }
 
 // A splice in one operator's list. The times are for its start, and `earliest` and `latest` both
 // keep it out of the break.

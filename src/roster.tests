@@ -1,7 +1,7 @@
 import random
 import ./forecast { Time }
-import ./planner { Break, Plan }
-import ./shifts { shift_with_break, usual_shift }
+import ./planner { Plan }
+import ./shift { Break, shift_with_break, usual_shift }
 import ./stock { Spare }
 
 // Each pair is a slot's previous runout and its next.

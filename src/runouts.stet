@@ -2,8 +2,10 @@
 part proofs/runouts
 
 import ./forecast { BoardsPerHour, Time, last_time }
-import ./planner { Entry, Reel, Shift, is_in_runout_order, is_in_time }
+import ./reel { Reel }
 import ./roster { Roster }
+import ./schedule { Entry, is_in_runout_order, is_in_time }
+import ./shift { Shift }
 import ./stock { Fit, Spare, Stock }
 
 // Whether the reel's runout is the one that its supply gives.

@@ -1,7 +1,8 @@
 import random
 import ./forecast { Percent, Supply }
-import ./planner { Break, Plan, Splice }
-import ./shifts { is_during_break }
+import ./planner { Plan }
+import ./schedule { Splice }
+import ./shift { Break, is_during_break }
 
 // The line is counted at time 0, and makes a board every 20 seconds.
 const boards_per_hour = 180

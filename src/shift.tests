@@ -1,5 +1,4 @@
 // Shifts that the tests of several modules plan, and their own check of the break.
-import ./planner { Break, Shift }
 
 // It has the default splice time, margin and handover.
 pub fn usual_shift(operators: Size) -> Shift {

@@ -1,0 +1,81 @@
+// The shift that's being planned, and the times that it and its break leave for a splice.
+import ./forecast { Time, last_time }
+import ./reel { Reel }
+
+pub type Seconds = Int where 0 <= it <= last_time
+
+// The whole crew is away from `start` up to `end`, while the line runs on.
+pub data Break { start: Time, end: Time } where start < end
+
+pub data Shift {
+  start: Time,  // No splice begins before this.
+  end: Time,
+  operators: Size,
+  splice_time: Seconds,
+  margin: Seconds,            // How long before its runout a splice should end, if there's room.
+  handover: Seconds,          // The next shift can't be counted on for this long after `end`.
+  crew_break: Break? = none,  // This may be partly or wholly outside the shift.
+} where start < end, splice_time > 0
+
+// Whether a splice that starts at this time is over when the break starts, or waits for its end.
+pub spec fn avoids_break(start: Int, shift: Shift) -> Bool {
+  if shift.crew_break is some(crew_break) {
+    start + shift.splice_time <= crew_break.start or start >= crew_break.end
+  }
+}
+
+// The nearest starts that avoid the break, from this one on and up to this one.
+pub spec fn first_clear_start(start: Int, shift: Shift) -> Int {
+  if shift.crew_break is some(crew_break) and not avoids_break(start, shift) {
+    crew_break.end
+  } else {
+    start
+  }
+}
+
+pub spec fn last_clear_start(start: Int, shift: Shift) -> Int {
+  if shift.crew_break is some(crew_break) and not avoids_break(start, shift) {
+    crew_break.start - shift.splice_time
+  } else {
+    start
+  }
+}
+
+// Returns the soonest that the reel's splice may begin.
+pub fn Shift.first_start(self, reel: Reel) -> Int {
+  @put_off(max(@start, reel.feeds_from else @start))
+}
+
+// Returns the latest time that the reel's splice may end, or none if this shift can leave it.
+pub fn Shift.deadline(self, reel: Reel) -> Int? {
+  runout = try reel.runout
+  if runout > @end + @handover { return none }
+  min(runout - 1, @end)
+}
+
+// Returns the last whole minute that keeps the reel's margin. A whole minute is easier for an
+// operator to read and remember.
+pub fn Shift.wanted_end(self, reel: Reel) -> Int {
+  runout = reel.runout else panic("a reel that's spliced has a runout")
+  (runout - max(@margin, 1)).floor_div(60) * 60
+}
+
+// Returns the break, if a splice that starts at this time would have any of its window in it.
+fn Shift.break_hit_by(self, start: Int) -> Break? {
+  crew_break = try @crew_break
+  if crew_break.start - @splice_time < start < crew_break.end { crew_break } else { none }
+}
+
+// Returns the first start, from this one on, that keeps a splice out of the break.
+pub fn Shift.put_off(self, start: Int) -> Int {
+  if @break_hit_by(start) is some(crew_break) { crew_break.end } else { start }
+}
+
+// Returns the last start, up to this one, that keeps a splice out of the break.
+pub fn Shift.brought_forward(self, start: Int) -> Int {
+  if @break_hit_by(start) is some(crew_break) { crew_break.start - @splice_time } else { start }
+}
+
+pub fn Shift.is_after_break(self, start: Int) -> Bool {
+  @crew_break is some(crew_break) and start >= crew_break.end
+}
