@@ -1,3 +1,5 @@
+import ./forecast { Time, last_time }
+import ./planner { Plan }
 import ./shift { Break, is_during_break, shift_with_break, usual_shift }
 
 // Its margin is so long that every splice is done as early as it can be.
