@@ -1,5 +1,5 @@
 // Decides which reels get a splice, who does each one, and when.
-import ./forecast { BoardsPerHour, Time, last_time }
+import ./forecast { BoardsPerHour, Time }
 import ./reel { Reel }
 import ./roster
 import ./rounds
@@ -24,7 +24,7 @@ pub fn Plan.new(reels: [Reel], shift: Shift) -> Plan {
   claim is_permutation(result.entries.map(entry => entry.reel), reels)
   claim result.shift == shift and not result.uses_spares
 
-  by_runout = reels.sorted_by(reel => reel.runout else last_time + 1)
+  by_runout = reels.sorted_by(reel => reel.runout_order())
   Plan { shift, entries: rounds.deal(by_runout, shift), uses_spares: false }
 }
 

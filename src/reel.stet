@@ -1,5 +1,5 @@
 // A slot's reel, and the one that follows it once a spare is spliced on.
-import ./forecast { BoardsPerHour, Supply, Time }
+import ./forecast { BoardsPerHour, Supply, Time, last_time }
 import ./stock { Spare }
 
 // What a slot feeds from until one runout. Only a plan with spares has several for a slot.
@@ -11,6 +11,9 @@ pub data Reel {
   feeds_from: Time? = none,  // The slot's previous runout.
   spare: Spare? = none,      // The reel that's to follow this one.
 }
+
+// Returns a key that sorts reels by their runouts, with those that have none last.
+pub fn Reel.runout_order(self) -> Int { @runout else last_time + 1 }
 
 // Returns what the slot feeds from next. A splice joins the tapes, so leftover parts carry on.
 pub fn Reel.followed_by(self, spare: Spare, counted_at: Time, rate: BoardsPerHour) -> Reel {

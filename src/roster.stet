@@ -324,10 +324,10 @@ pub fn Roster.add(edit self, take reel: Reel) -> Bool {
       entry: @entries.size,
       earliest: @shift.first_start(reel),
       latest: @shift.brought_forward(deadline - @shift.splice_time),
-      with_margin: runout - max(@shift.margin, 1) - @shift.splice_time,
+      with_margin: @shift.last_start_with_margin(runout),
     }
 
-    wanted_start = @shift.wanted_end(reel) - @shift.splice_time
+    wanted_start = @shift.wanted_start(reel)
     usual = @usual_opening(booking, wanted_start)
     if reel.spare is not none
         and (usual else @best_opening(booking, wanted_start)) is some(opening) {
@@ -388,9 +388,7 @@ fn postpone(edit entries: [Entry], operator: Size, list: [Booking], shift: Shift
     invariant next_start == start_at(at, list, entries, shift)
     invariant every i in at..list.size { is_placed(i, list, entries, shift) }
 
-    wanted_end = shift.wanted_end(entries[booking.entry].reel)
-    usual_start = min(wanted_end, next_start) - shift.splice_time
-    start = max(booking.earliest, shift.brought_forward(usual_start))
+    start = shift.postponed_start(entries[booking.entry].reel, booking.earliest, next_start)
     entries[booking.entry].outcome =
       :splice(Splice { operator, start, end: start + shift.splice_time })
 

@@ -150,8 +150,7 @@ fn assign(reels: [Reel], shift: Shift) -> List<Entry> {
   entries
 }
 
-// Moves each splice as close to its margin as the break and the operator's next one allow, since a
-// reel can only be spliced once the end of its tape is in reach.
+// Moves each splice as close to its margin as the break and the operator's next one allow.
 fn postpone(edit entries: [Entry], shift: Shift) {
   proved require every entry in entries { is_in_time(entry, shift) }
   proved require has_no_overlap(entries)
@@ -187,9 +186,7 @@ fn postpone(edit entries: [Entry], shift: Shift) {
     }
 
     :splice(splice) = entries[at].outcome else continue
-    wanted_end = shift.wanted_end(entries[at].reel)
-    usual_start = min(wanted_end, next_start[splice.operator]) - shift.splice_time
-    start = max(splice.start, shift.brought_forward(usual_start))
+    start = shift.postponed_start(entries[at].reel, splice.start, next_start[splice.operator])
     next_start[splice.operator] = start
     entries[at].outcome = :splice(Splice { ..splice, start, end: start + shift.splice_time })
   }

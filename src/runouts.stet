@@ -143,7 +143,7 @@ pub spec fn strands_no_slot(
 // A slot's next runout, and where the slot is listed.
 data Pending { reel: Reel, position: Size }
 
-fn Pending.order(self) -> (Int, Int) { (@reel.runout else last_time + 1, @position) }
+fn Pending.order(self) -> (Int, Int) { (@reel.runout_order(), @position) }
 fn is_sooner(a: Pending, b: Pending) -> Bool { a.order() < b.order() }
 
 // The next reel has to feed for long enough to have a splice of its own, and its margin. It's a

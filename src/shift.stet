@@ -53,11 +53,26 @@ pub fn Shift.deadline(self, reel: Reel) -> Int? {
   min(runout - 1, @end)
 }
 
-// Returns the last whole minute that keeps the reel's margin. A whole minute is easier for an
-// operator to read and remember.
-pub fn Shift.wanted_end(self, reel: Reel) -> Int {
+// Returns the last start that keeps the whole margin. A splice has to end before its runout and not
+// at it, so even a margin of 0 leaves a second.
+pub fn Shift.last_start_with_margin(self, runout: Time) -> Int {
+  runout - max(@margin, 1) - @splice_time
+}
+
+// Returns the last start that keeps the margin and ends the splice on a whole minute, which is
+// easier for an operator to read and remember.
+pub fn Shift.wanted_start(self, reel: Reel) -> Int {
   runout = reel.runout else panic("a reel that's spliced has a runout")
-  (runout - max(@margin, 1)).floor_div(60) * 60
+  last_end = @last_start_with_margin(runout) + @splice_time
+  last_end.floor_div(60) * 60 - @splice_time
+}
+
+// Returns when a splice begins, if it can't before `earliest` and its operator is called away at
+// `next_start`. It's as near its wanted start as those and the break allow, since a reel can only
+// be spliced once the end of its tape is in reach.
+pub fn Shift.postponed_start(self, reel: Reel, earliest: Int, next_start: Int) -> Int {
+  usual_start = min(@wanted_start(reel), next_start - @splice_time)
+  max(earliest, @brought_forward(usual_start))
 }
 
 // Returns the break, if a splice that starts at this time would have any of its window in it.
