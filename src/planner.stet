@@ -4,7 +4,10 @@ import ./reel { Reel }
 import ./roster
 import ./rounds
 import ./runouts
-import ./schedule { Entry, Outcome, is_in_runout_order, is_in_time, leaves_break_free }
+import ./schedule {
+  Entry, Outcome, is_in_runout_order, is_in_time, is_never_double_booked, is_postponed,
+  leaves_break_free,
+}
 import ./shift { Shift }
 import ./stock { Spare }
 
@@ -13,12 +16,21 @@ pub type Plan {
   pub readonly entries: List<Entry>,
   pub readonly uses_spares: Bool,
 }
+  // These hold for every plan, with or without spares.
+  claim is_never_double_booked(@entries)
   claim every entry in @entries { is_in_time(entry, @shift) }
   claim every entry in @entries { leaves_break_free(entry, @shift) }
+  claim every entry in @entries { is_postponed(entry, @entries, @shift) }
   claim is_in_runout_order(@entries)
-  claim @uses_spares or rounds.is_well_dealt(@entries, @shift)
-  claim if @uses_spares { roster.is_well_dealt(@entries, @shift) }
 
+  // Each way of dealing has its own rule for when a reel may be left uncovered.
+  claim if @uses_spares {
+    roster.is_well_dealt(@entries, @shift)
+  } else {
+    rounds.is_well_dealt(@entries, @shift)
+  }
+
+// Plans the first runout of each slot.
 pub fn Plan.new(reels: [Reel], shift: Shift) -> Plan {
   // Every slot appears exactly once.
   claim is_permutation(result.entries.map(entry => entry.reel), reels)

@@ -4,8 +4,8 @@ part proofs/roster
 import ./forecast { last_time }
 import ./reel { Reel }
 import ./schedule {
-  Entry, Outcome, Splice, is_called_away, is_early_enough, is_in_time, keeps_margin,
-  makes_way_for_break,
+  Entry, Outcome, Splice, is_clear_of, is_early_enough, is_in_time, is_never_double_booked,
+  is_postponed, keeps_margin,
 }
 import ./shift { Shift, avoids_break, first_clear_start, last_clear_start }
 
@@ -57,32 +57,6 @@ pub spec fn waits_for_reel(entry: Entry) -> Bool {
   }
 }
 
-spec fn is_clear_of(outcome: Outcome, operator: Int, start: Int, end: Int) -> Bool {
-  if outcome is :splice(other) and other.operator == operator {
-    other.end <= start or end <= other.start
-  }
-}
-
-spec fn is_never_double_booked(entries: [Entry]) -> Bool {
-  every i, entry in entries {
-    every j, other in entries {
-      if i != j and entry.outcome is :splice(splice) {
-        is_clear_of(other.outcome, splice.operator, splice.start, splice.end)
-      }
-    }
-  }
-}
-
-// Whether a splice waits for the last whole minute that keeps its margin, or its operator is called
-// away, or it would fall in the break.
-spec fn is_postponed(entry: Entry, entries: [Entry], shift: Shift) -> Bool {
-  if entry.outcome is :splice(splice) {
-    is_called_away(splice.operator, splice.end, entries, shift)
-      or makes_way_for_break(splice, entry.reel, entries, shift)
-      or not keeps_margin(splice.end - splice.end % 60 + 60, entry.reel, shift)
-  }
-}
-
 spec fn lacks_time(entry: Entry) -> Bool {
   entry.outcome is :uncovered and entry.reel.spare is not none
 }
@@ -119,10 +93,10 @@ pub spec fn are_retimed(entries: [Entry], before: [Entry]) -> Bool {
   }
 }
 
+// Whether each splice waits for its slot's previous runout, and a runout that has a spare is only
+// uncovered if nobody is free for it.
 pub spec fn is_well_dealt(entries: [Entry], shift: Shift) -> Bool {
-  is_never_double_booked(entries)
-    and (every entry in entries { waits_for_reel(entry) })
-    and (every entry in entries { is_postponed(entry, entries, shift) })
+  (every entry in entries { waits_for_reel(entry) })
     and (every entry in entries {
       if lacks_time(entry) { is_nobody_free(entry.reel, entries, shift) }
     })
@@ -401,6 +375,8 @@ fn postpone(edit entries: [Entry], operator: Size, list: [Booking], shift: Shift
 pub fn Roster.finish(take self) -> List<Entry> {
   claim are_retimed(result, old @entries)
   claim every entry in result { is_in_time(entry, old @shift) }
+  claim is_never_double_booked(result)
+  claim every entry in result { is_postponed(entry, result, old @shift) }
   claim is_well_dealt(result, old @shift)
 
   Roster { shift, entries: pencilled, lists, .. } = take self

@@ -1,18 +1,19 @@
 // Deals out the splices of a plan without spares, in which none has to wait for another.
 import ./reel { Reel }
 import ./schedule {
-  Entry, Outcome, Splice, is_called_away, is_early_enough, is_in_time, keeps_margin,
-  makes_way_for_break,
+  Entry, Outcome, Splice, is_called_away, is_early_enough, is_in_time, is_never_double_booked,
+  is_postponed, keeps_margin, makes_way_for_break,
 }
 import ./shift { Shift, first_clear_start }
 
-spec fn are_apart(earlier: Outcome, later: Outcome) -> Bool {
+spec fn ends_first(earlier: Outcome, later: Outcome) -> Bool {
   if earlier is :splice(a) and later is :splice(b) and a.operator == b.operator { a.end <= b.start }
 }
 
-spec fn has_no_overlap(entries: [Entry]) -> Bool {
+// Whether each operator finishes one splice before they begin any that's listed after it.
+spec fn is_worked_in_order(entries: [Entry]) -> Bool {
   every j in 0..entries.size {
-    every i in 0..j { are_apart(entries[i].outcome, entries[j].outcome) }
+    every i in 0..j { ends_first(entries[i].outcome, entries[j].outcome) }
   }
 }
 
@@ -88,8 +89,10 @@ spec fn is_well_placed(entries: [Entry], at: Int, shift: Shift) -> Bool {
   }
 }
 
+// Whether the operators take the splices in turn and in order, and a reel only loses its splice or
+// its margin to those before it.
 pub spec fn is_well_dealt(entries: [Entry], shift: Shift) -> Bool {
-  has_no_overlap(entries)
+  is_worked_in_order(entries)
     and (every at in 0..entries.size { is_excused(entries, at, shift) })
     and (every at in 0..entries.size { is_dealt_in_turn(entries, at, shift) })
     and (every at in 0..entries.size { is_well_placed(entries, at, shift) })
@@ -99,6 +102,8 @@ pub spec fn is_well_dealt(entries: [Entry], shift: Shift) -> Bool {
 pub fn deal(reels: [Reel], shift: Shift) -> List<Entry> {
   claim result.map(entry => entry.reel) == reels
   claim every entry in result { is_in_time(entry, shift) }
+  claim is_never_double_booked(result)
+  claim every entry in result { is_postponed(entry, result, shift) }
   claim is_well_dealt(result, shift)
 
   var entries = assign(reels, shift)
@@ -112,7 +117,7 @@ pub fn deal(reels: [Reel], shift: Shift) -> List<Entry> {
 fn assign(reels: [Reel], shift: Shift) -> List<Entry> {
   claim result.map(entry => entry.reel) == reels
   claim every entry in result { is_in_time(entry, shift) }
-  claim has_no_overlap(result)
+  claim is_worked_in_order(result)
   claim every at in 0..result.size { is_excused(result, at, shift) }
   claim every at in 0..result.size { is_dealt_in_turn(result, at, shift) }
   claim every at in 0..result.size { is_soonest(result, at, shift) }
@@ -153,12 +158,12 @@ fn assign(reels: [Reel], shift: Shift) -> List<Entry> {
 // Moves each splice as close to its margin as the break and the operator's next one allow.
 fn postpone(edit entries: [Entry], shift: Shift) {
   proved require every entry in entries { is_in_time(entry, shift) }
-  proved require has_no_overlap(entries)
+  proved require is_worked_in_order(entries)
   proved require every at in 0..entries.size { is_dealt_in_turn(entries, at, shift) }
   proved require every at in 0..entries.size { is_soonest(entries, at, shift) }
   claim entries.map(entry => entry.reel) == (old entries).map(entry => entry.reel)
   claim every entry in entries { is_in_time(entry, shift) }
-  claim has_no_overlap(entries)
+  claim is_worked_in_order(entries)
   claim every at in 0..entries.size { is_dealt_in_turn(entries, at, shift) }
   claim every at in 0..entries.size { is_well_placed(entries, at, shift) }
   claim every at in 0..=entries.size {
@@ -171,7 +176,7 @@ fn postpone(edit entries: [Entry], shift: Shift) {
 
   var next_start = List.filled(shift.operators, shift.end)
   for at in reverse 0..entries.size {
-    invariant has_no_overlap(entries)
+    invariant is_worked_in_order(entries)
     invariant every start in next_start { start <= shift.end }
     invariant every operator, start in next_start {
       is_called_away(operator, start, entries[at..], shift)

@@ -4,7 +4,7 @@ part proofs/runouts
 import ./forecast { BoardsPerHour, Time, last_time }
 import ./reel { Reel }
 import ./roster { Roster }
-import ./schedule { Entry, is_in_runout_order, is_in_time }
+import ./schedule { Entry, is_in_runout_order, is_in_time, is_never_double_booked, is_postponed }
 import ./shift { Shift }
 import ./stock { Fit, Spare, Stock }
 
@@ -170,6 +170,8 @@ pub fn settle(
 ) -> List<Entry> {
   proved require are_first_reels(reels, counted_at, rate) and stock.are_distinct(spares)
   claim every entry in result { is_in_time(entry, shift) }
+  claim is_never_double_booked(result)
+  claim every entry in result { is_postponed(entry, result, shift) }
   claim roster.is_well_dealt(result, shift)
   claim is_in_runout_order(result)
   claim follows_each_slot(result, reels, counted_at, rate)

@@ -9,12 +9,32 @@ pub data Splice { operator: Size, start: Time, end: Time }
 pub type Outcome = splice(Splice) | uncovered | not_due
 pub data Entry { reel: Reel, outcome: Outcome }
 
+// Whether this outcome leaves the operator free from `start` up to `end`.
+pub spec fn is_clear_of(outcome: Outcome, operator: Int, start: Int, end: Int) -> Bool {
+  if outcome is :splice(other) and other.operator == operator {
+    other.end <= start or end <= other.start
+  }
+}
+
+// Whether no operator has two splices whose windows overlap.
+pub spec fn is_never_double_booked(entries: [Entry]) -> Bool {
+  every i, entry in entries {
+    every j, other in entries {
+      if i != j and entry.outcome is :splice(splice) {
+        is_clear_of(other.outcome, splice.operator, splice.start, splice.end)
+      }
+    }
+  }
+}
+
 // Whether a splice that ends at this time beats the runout, and is within the shift.
 pub spec fn is_early_enough(end: Int, reel: Reel, shift: Shift) -> Bool {
   reel.runout is some(runout) and end < runout and end <= shift.end
 }
 
-// Whether nobody is at work on this entry for any second of the break.
+// Whether nobody is at work on this entry for any second of the break. `is_in_time` asks the same
+// through `avoids_break`, whose arithmetic is much like the code's and could share a slip with it.
+// This goes second by second, as a check on `avoids_break`.
 pub spec fn leaves_break_free(entry: Entry, shift: Shift) -> Bool {
   if entry.outcome is :splice(splice) and shift.crew_break is some(crew_break) {
     every second in crew_break.start..crew_break.end { not (splice.start <= second < splice.end) }
@@ -74,4 +94,14 @@ pub spec fn makes_way_for_break(
           and next.operator == splice.operator
           and splice.end <= next.start < first_end
       })
+}
+
+// Whether a splice waits for the last whole minute that keeps its margin, or its operator is called
+// away, or it would fall in the break.
+pub spec fn is_postponed(entry: Entry, entries: [Entry], shift: Shift) -> Bool {
+  if entry.outcome is :splice(splice) {
+    is_called_away(splice.operator, splice.end, entries, shift)
+      or makes_way_for_break(splice, entry.reel, entries, shift)
+      or not keeps_margin(splice.end - splice.end % 60 + 60, entry.reel, shift)
+  }
 }

@@ -236,6 +236,8 @@ proof fn placed_lists_are_well_dealt(roster: Roster, entries: [Entry]) {
   require are_retimed(entries, roster.entries)
   require every list in roster.lists { is_all_placed(list, entries, roster.shift) }
   claim every entry in entries { is_in_time(entry, roster.shift) }
+  claim is_never_double_booked(entries)
+  claim every entry in entries { is_postponed(entry, entries, roster.shift) }
   claim is_well_dealt(entries, roster.shift)
 
   shift = roster.shift
