@@ -190,7 +190,7 @@ fn run(given: Options) -> Exit {
   claim if succeeds {
     is_delivered = print_plan returned true and (given.dry_run or mail_plan returned true)
     any make_report(_, _) returned made {
-      is_covered = made.plan.entries.all(entry => entry.outcome is not :uncovered)
+      is_covered = made.plan.entries.all(entry => entry.outcome is not :uncovered(_))
       result.code == if not is_delivered { 3 } else if is_covered { 0 } else { 1 }
     }
   }
@@ -204,7 +204,7 @@ fn run(given: Options) -> Exit {
   if through is some(chosen) and not mail_plan(report, chosen, sender) { is_delivered = false }
 
   if not is_delivered { return :not_delivered }
-  if report.plan.reels_with(:uncovered).is_empty() { :all_covered } else { :some_uncovered }
+  if report.plan.is_all_covered() { :all_covered } else { :some_uncovered }
 }
 
 fn main() -> u8 {

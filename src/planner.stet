@@ -5,8 +5,7 @@ import ./roster
 import ./rounds
 import ./runouts
 import ./schedule {
-  Entry, Outcome, is_in_runout_order, is_in_time, is_never_double_booked, is_postponed,
-  leaves_break_free,
+  Entry, is_in_runout_order, is_in_time, is_never_double_booked, is_postponed, leaves_break_free,
 }
 import ./shift { Shift }
 import ./stock { Spare }
@@ -55,7 +54,7 @@ pub fn Plan.with_spares(
   claim runouts.strands_no_slot(result.entries, spares, counted_at, rate, shift)
 
   // If nothing is uncovered, no slot runs dry by the end of the handover.
-  claim result.entries.any(entry => entry.outcome is :uncovered) or every reel in reels {
+  claim result.entries.any(entry => entry.outcome is :uncovered(_)) or every reel in reels {
     any last in result.entries {
       last.reel.slot == reel.slot
         and if last.reel.runout is some(runout) { runout > shift.end + shift.handover }
@@ -65,6 +64,6 @@ pub fn Plan.with_spares(
   Plan { shift, entries: runouts.settle(reels, spares, counted_at, rate, shift), uses_spares: true }
 }
 
-pub fn Plan.reels_with(self, outcome: Outcome) -> List<Reel> {
-  @entries.filter(entry => entry.outcome == outcome).map(entry => entry.reel)
+pub fn Plan.is_all_covered(self) -> Bool {
+  @entries.all(entry => entry.outcome is not :uncovered(_))
 }

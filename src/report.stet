@@ -8,7 +8,7 @@ import ./letter { Letter, Section }
 import ./local_time
 import ./planner { Plan }
 import ./reel { Reel }
-import ./schedule { Entry, Splice }
+import ./schedule { Entry, Reason, Splice }
 
 // The plan numbers its operators by their places in the crew.
 pub data Report { plan: Plan, crew: Crew, zone: Zone }
@@ -60,7 +60,7 @@ spec fn Report.lists_splices(self, section: Section, splices: [(Reel, Splice)]) 
 spec fn splices_of(entries: [Entry]) -> [(Reel, Splice)] {
   entries.filter_map(entry => match entry.outcome {
     :splice(splice) => some((entry.reel, splice))
-    :uncovered | :not_due => none
+    :uncovered(_) | :not_due => none
   })
 }
 
@@ -85,8 +85,8 @@ pub spec fn Report.is_whole_plan(self, letter: Letter) -> Bool {
     } else {
       uncovered.columns == ["Slot", "Part", "Runs out", "Why"]
     })
-    and @lists_reels(uncovered, @plan.entries.filter(entry => entry.outcome is :uncovered))
-    and (every at, entry in @plan.entries.filter(entry => entry.outcome is :uncovered) {
+    and @lists_reels(uncovered, @plan.entries.filter(entry => entry.outcome is :uncovered(_)))
+    and (every at, entry in @plan.entries.filter(entry => entry.outcome is :uncovered(_)) {
       @shows_spare(uncovered.rows[at], 3, entry.reel)
     })
     and spliced.title == "SPLICES"
@@ -121,7 +121,7 @@ pub spec fn Report.is_list_for(self, operator: Int, letter: Letter) -> Bool {
 pub fn Report.for_lead(self) -> Letter {
   claim @is_whole_plan(result)
   claim result.subject.starts_with("All covered")
-    == @plan.entries.all(entry => entry.outcome is not :uncovered)
+    == @plan.entries.all(entry => entry.outcome is not :uncovered(_))
 
   // No runout is lost or shown twice.
   claim every slot: Text {
@@ -133,10 +133,15 @@ pub fn Report.for_lead(self) -> Letter {
     shows_each_entry_once(self, result, slot)
   }
 
-  uncovered = @plan.reels_with(:uncovered).map(reel => @due_cells(reel) + [@why_uncovered(reel)])
+  uncovered = @plan.entries.filter_map(entry => match entry.outcome {
+    :uncovered(reason) => some(@due_cells(entry.reel) + [describe(reason)])
+    :splice(_) | :not_due => none
+  })
+
   splices = @splices()
     .map(((reel, splice)) => @splice_cells(reel, splice) + [@crew.operators[splice.operator].name])
-  not_due = @plan.reels_with(:not_due).map(reel => @reel_cells(reel))
+  not_due =
+    @plan.entries.filter(entry => entry.outcome is :not_due).map(entry => @reel_cells(entry.reel))
 
   verdict = if uncovered.is_empty() {
     "All covered"
@@ -205,12 +210,11 @@ fn Report.splices(self) -> List<(Reel, Splice)> {
   splices
 }
 
-fn Report.why_uncovered(self, reel: Reel) -> Text {
-  if @plan.uses_spares and reel.spare is none { return "no spare reel" }
-  runout = reel.runout else panic("an uncovered reel has a runout")
-  if runout <= @plan.shift.start { return "already out" }
-  if runout <= @plan.shift.start + @plan.shift.splice_time { return "too soon to splice" }
-  "no operator is free in time"
+table describe(reason: Reason) -> Text {
+  :no_spare    => "no spare reel"
+  :already_out => "already out"
+  :too_soon    => "too soon to splice"
+  :nobody_free => "no operator is free in time"
 }
 
 const reel_columns: List<Text> = ["Slot", "Part", "Runs out"]

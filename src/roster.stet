@@ -1,7 +1,7 @@
 // Deals out splices that may have to wait for their slots' previous runouts.
 part proofs/roster
 
-import ./forecast { last_time }
+import ./forecast { Time, last_time }
 import ./reel { Reel }
 import ./schedule {
   Entry, Outcome, Splice, is_clear_of, is_early_enough, is_in_time, is_never_double_booked,
@@ -13,9 +13,9 @@ import ./shift { Shift, avoids_break, first_clear_start, last_clear_start }
 // keep it out of the break.
 data Booking {
   entry: Size,
-  earliest: Int,     // This leaves time for the splices above it in the list,
-  latest: Int,       // and this for those below.
-  with_margin: Int,  // If it starts after this, it loses some of its margin.
+  runout: Time,
+  earliest: Int,  // This leaves time for the splices above it in the list,
+  latest: Int,    // and this for those below.
 }
 
 // A place in an operator's list where a new splice fits.
@@ -58,7 +58,7 @@ pub spec fn waits_for_reel(entry: Entry) -> Bool {
 }
 
 spec fn lacks_time(entry: Entry) -> Bool {
-  entry.outcome is :uncovered and entry.reel.spare is not none
+  entry.outcome is :uncovered(_) and entry.reel.spare is not none
 }
 
 pub spec fn may_start(start: Int, reel: Reel, shift: Shift) -> Bool {
@@ -115,7 +115,9 @@ pub fn Roster.new(shift: Shift) -> Roster {
 }
 
 // Returns the last start that takes no margin from the splice, beyond what it has lost already.
-fn Booking.last_free_start(self) -> Int { max(@with_margin, @earliest) }
+fn Booking.last_free_start(self, shift: Shift) -> Int {
+  max(shift.last_start_with_margin(@runout), @earliest)
+}
 
 // Returns the booking with the times that are left to it at this place in the list.
 fn Booking.squeezed_into(self, list: [Booking], place: Size, shift: Shift) -> Booking {
@@ -148,9 +150,9 @@ fn may_fit(booking: Booking, list: [Booking], shift: Shift) -> Bool {
 // Takes in the next splice up the list.
 fn Below.add(edit self, booking: Booking, shift: Shift) {
   if shift.is_after_break(booking.earliest) {
-    @keeps_later = min(@keeps_later, booking.last_free_start()) - shift.splice_time
+    @keeps_later = min(@keeps_later, booking.last_free_start(shift)) - shift.splice_time
   } else {
-    @keeps_earlier = min(@keeps_earlier, booking.last_free_start()) - shift.splice_time
+    @keeps_earlier = min(@keeps_earlier, booking.last_free_start(shift)) - shift.splice_time
     @earlier_time += shift.splice_time
   }
 }
@@ -162,7 +164,7 @@ fn Below.is_pushed_past_break(self, start: Int, shift: Shift) -> Bool {
 // Returns the most margin that starting the booking here takes from it, or from a splice below.
 fn Below.lost_margin(self, booking: Booking, start: Int, shift: Shift) -> Int {
   delays_none = if shift.is_after_break(start) { @keeps_later } else { @keeps_earlier }
-  max(start - min(booking.last_free_start(), delays_none), 0)
+  max(start - min(booking.last_free_start(shift), delays_none), 0)
 }
 
 // Returns the place that the splice would have without spares, unless that begins one too early.
@@ -291,17 +293,21 @@ pub fn Roster.add(edit self, take reel: Reel) -> Bool {
 
   spec before = self
   var outcome: Outcome = :not_due
-  if @shift.deadline(reel) is some(deadline) {
-    outcome = :uncovered
-    runout = reel.runout else panic("a reel that's due has a runout")
-    booking = Booking {
-      entry: @entries.size,
-      earliest: @shift.first_start(reel),
-      latest: @shift.brought_forward(deadline - @shift.splice_time),
-      with_margin: @shift.last_start_with_margin(runout),
+  if @shift.due_runout(reel) is some(runout) {
+    outcome = if reel.spare is none {
+      :uncovered(:no_spare)
+    } else {
+      schedule.out_of_time(runout, @shift)
     }
 
-    wanted_start = @shift.wanted_start(reel)
+    booking = Booking {
+      entry: @entries.size,
+      runout,
+      earliest: @shift.first_start(reel),
+      latest: @shift.brought_forward(@shift.deadline(runout) - @shift.splice_time),
+    }
+
+    wanted_start = @shift.wanted_start(runout)
     usual = @usual_opening(booking, wanted_start)
     if reel.spare is not none
         and (usual else @best_opening(booking, wanted_start)) is some(opening) {
@@ -362,7 +368,7 @@ fn postpone(edit entries: [Entry], operator: Size, list: [Booking], shift: Shift
     invariant next_start == start_at(at, list, entries, shift)
     invariant every i in at..list.size { is_placed(i, list, entries, shift) }
 
-    start = shift.postponed_start(entries[booking.entry].reel, booking.earliest, next_start)
+    start = shift.postponed_start(booking.runout, booking.earliest, next_start)
     entries[booking.entry].outcome =
       :splice(Splice { operator, start, end: start + shift.splice_time })
 

@@ -21,7 +21,7 @@ fn dealt(reels: [Reel], shift: Shift) -> List<Entry> {
 fn summary(runouts: [(Time?, Time)], shift: Shift) -> List<Text> {
   dealt(reels_of(runouts), shift).map(entry => match entry.outcome {
     :splice(splice) => "by {splice.operator} {splice.start}-{splice.end}"
-    :uncovered => "uncovered"
+    :uncovered(_) => "uncovered"
     :not_due => "not due"
   })
 }
@@ -64,7 +64,7 @@ test "a reel that has no spare takes nobody's time" {
   reels = reels_of([(none, 200), (none, 200)])
   expect dealt([Reel { ..reels[0], spare: none }, reels[1]], usual_shift(1))
       .map(entry => entry.outcome)
-    == [:uncovered, :splice(Splice { operator: 0, start: 0, end: 180 })]
+    == [:uncovered(:no_spare), :splice(Splice { operator: 0, start: 0, end: 180 })]
 }
 
 test "with no operators, every reel that's due is uncovered" {

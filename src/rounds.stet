@@ -47,7 +47,7 @@ proof fn rounds_follow_on(done: Int, shift: Shift) {
 // If this entry is uncovered, the ones before it already have as many splices as the whole crew
 // could do in time for it.
 spec fn is_excused(entries: [Entry], at: Int, shift: Shift) -> Bool {
-  if entries.get(at) is some(entry) and entry.outcome is :uncovered {
+  if entries.get(at) is some(entry) and entry.outcome is :uncovered(_) {
     every rounds: Int {
       if is_early_enough(time_after(rounds, shift), entry.reel, shift) {
         splice_count(entries[..at]) >= rounds * shift.operators
@@ -136,9 +136,10 @@ fn assign(reels: [Reel], shift: Shift) -> List<Entry> {
 
     proof rounds_follow_on(rounds_done, shift)
     round_end = round_start + shift.splice_time
-    outcome: Outcome = match shift.deadline(reel) {
+    outcome: Outcome = match shift.due_runout(reel) {
       none => :not_due
-      some(deadline) if shift.operators == 0 or round_end > deadline => :uncovered
+      some(runout) if shift.operators == 0 or round_end > shift.deadline(runout) =>
+        schedule.out_of_time(runout, shift)
       some(_) => :splice(Splice { operator, start: round_start, end: round_end })
     }
 
@@ -171,7 +172,7 @@ fn postpone(edit entries: [Entry], shift: Shift) {
   }
 
   claim every at, entry in entries {
-    (entry.outcome is :uncovered) == ((old entries)[at].outcome is :uncovered)
+    (entry.outcome is :uncovered(_)) == ((old entries)[at].outcome is :uncovered(_))
   }
 
   var next_start = List.filled(shift.operators, shift.end)
@@ -190,8 +191,9 @@ fn postpone(edit entries: [Entry], shift: Shift) {
       }
     }
 
+    runout = shift.due_runout(entries[at].reel) else continue
     :splice(splice) = entries[at].outcome else continue
-    start = shift.postponed_start(entries[at].reel, splice.start, next_start[splice.operator])
+    start = shift.postponed_start(runout, splice.start, next_start[splice.operator])
     next_start[splice.operator] = start
     entries[at].outcome = :splice(Splice { ..splice, start, end: start + shift.splice_time })
   }

@@ -16,7 +16,7 @@ fn reels_of(runouts: [Time?]) -> List<Reel> {
 fn summary(runouts: [Time?], shift: Shift) -> List<Text> {
   Plan(reels_of(runouts), shift).entries.map(entry => match entry.outcome {
     :splice(splice) => "{entry.reel.slot} by {splice.operator} {splice.start}-{splice.end}"
-    :uncovered => "{entry.reel.slot} uncovered"
+    :uncovered(_) => "{entry.reel.slot} uncovered"
     :not_due => "{entry.reel.slot} not due"
   })
 }

@@ -154,7 +154,8 @@ fn fit_of(next: Reel, shift: Shift) -> Fit {
   runout = next.runout else return :good
   previous = next.feeds_from else panic("a spare follows a runout")
   if runout - previous <= shift.splice_time + shift.margin { return :too_small }
-  deadline = shift.deadline(next) else return :good
+  if shift.due_runout(next) is none { return :good }
+  deadline = shift.deadline(runout)
   start = shift.first_start(next)
   prove start + shift.splice_time > deadline or roster.may_start(start, next, shift)
   if start + shift.splice_time <= deadline { :good } else { :last_resort }
@@ -204,7 +205,7 @@ pub fn settle(
     proof any_order_is_on_track(others + [soonest], waiting, settled, reels, counted_at, rate)
 
     var given: Size? = none
-    if shift.deadline(soonest.reel) is not none {
+    if shift.due_runout(soonest.reel) is not none {
       given = in_stock.give_out(
         soonest.reel.part,
         spare => fit_of(soonest.reel.followed_by(spare, counted_at, rate), shift),

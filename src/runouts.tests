@@ -21,7 +21,7 @@ fn summary(reels: [Reel], spares: [Spare]) -> List<Text> {
   Plan.with_spares(reels, spares, 0, boards_per_hour, shift).entries.map(entry => {
     outcome = match entry.outcome {
       :splice(_) => "spliced"
-      :uncovered => "uncovered"
+      :uncovered(_) => "uncovered"
       :not_due => "not due"
     }
 

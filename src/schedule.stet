@@ -6,8 +6,18 @@ import ./shift { Shift, avoids_break }
 // The window runs from `start` up to `end`, so the operator's next one may begin at `end`.
 pub data Splice { operator: Size, start: Time, end: Time }
 
-pub type Outcome = splice(Splice) | uncovered | not_due
+// Why a reel that's due gets no splice.
+pub type Reason = no_spare | already_out | too_soon | nobody_free
+
+pub type Outcome = splice(Splice) | uncovered(Reason) | not_due
 pub data Entry { reel: Reel, outcome: Outcome }
+
+// Returns the outcome for a runout that the crew has no time for.
+pub fn out_of_time(runout: Time, shift: Shift) -> Outcome {
+  if runout <= shift.start { return :uncovered(:already_out) }
+  if runout <= shift.start + shift.splice_time { return :uncovered(:too_soon) }
+  :uncovered(:nobody_free)
+}
 
 // Whether this outcome leaves the operator free from `start` up to `end`.
 pub spec fn is_clear_of(outcome: Outcome, operator: Int, start: Int, end: Int) -> Bool {
@@ -51,7 +61,7 @@ pub spec fn is_in_time(entry: Entry, shift: Shift) -> Bool {
       and splice.end == splice.start + shift.splice_time
       and is_early_enough(splice.end, entry.reel, shift)
       and avoids_break(splice.start, shift)
-    :uncovered => is_due
+    :uncovered(_) => is_due
     :not_due => not is_due
   }
 }

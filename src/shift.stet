@@ -46,12 +46,14 @@ pub fn Shift.first_start(self, reel: Reel) -> Int {
   @put_off(max(@start, reel.feeds_from else @start))
 }
 
-// Returns the latest time that the reel's splice may end, or none if this shift can leave it.
-pub fn Shift.deadline(self, reel: Reel) -> Int? {
+// Returns the reel's runout, or none if this shift can leave the reel.
+pub fn Shift.due_runout(self, reel: Reel) -> Time? {
   runout = try reel.runout
-  if runout > @end + @handover { return none }
-  min(runout - 1, @end)
+  if runout > @end + @handover { none } else { runout }
 }
+
+// Returns the latest time that a splice for this runout may end.
+pub fn Shift.deadline(self, runout: Time) -> Int { min(runout - 1, @end) }
 
 // Returns the last start that keeps the whole margin. A splice has to end before its runout and not
 // at it, so even a margin of 0 leaves a second.
@@ -61,8 +63,7 @@ pub fn Shift.last_start_with_margin(self, runout: Time) -> Int {
 
 // Returns the last start that keeps the margin and ends the splice on a whole minute, which is
 // easier for an operator to read and remember.
-pub fn Shift.wanted_start(self, reel: Reel) -> Int {
-  runout = reel.runout else panic("a reel that's spliced has a runout")
+pub fn Shift.wanted_start(self, runout: Time) -> Int {
   last_end = @last_start_with_margin(runout) + @splice_time
   last_end.floor_div(60) * 60 - @splice_time
 }
@@ -70,8 +71,8 @@ pub fn Shift.wanted_start(self, reel: Reel) -> Int {
 // Returns when a splice begins, if it can't before `earliest` and its operator is called away at
 // `next_start`. It's as near its wanted start as those and the break allow, since a reel can only
 // be spliced once the end of its tape is in reach.
-pub fn Shift.postponed_start(self, reel: Reel, earliest: Int, next_start: Int) -> Int {
-  usual_start = min(@wanted_start(reel), next_start - @splice_time)
+pub fn Shift.postponed_start(self, runout: Time, earliest: Int, next_start: Int) -> Int {
+  usual_start = min(@wanted_start(runout), next_start - @splice_time)
   max(earliest, @brought_forward(usual_start))
 }
 

@@ -11,7 +11,7 @@ proof fn shows_each_entry_once(report: Report, letter: Letter, slot: Text) {
   entries = report.plan.entries
   counts_match(
     letter.sections[0].rows,
-    entries.filter(entry => entry.outcome is :uncovered),
+    entries.filter(entry => entry.outcome is :uncovered(_)),
     row => row.get(0) == slot,
     entry => entry.reel.slot == slot,
   )
@@ -31,7 +31,9 @@ proof fn shows_each_entry_once(report: Report, letter: Letter, slot: Text) {
 }
 
 proof fn outcomes_add_up(entries: [Entry], slot: Text) {
-  claim entries.filter(entry => entry.outcome is :uncovered).count(entry => entry.reel.slot == slot)
+  claim entries
+        .filter(entry => entry.outcome is :uncovered(_))
+        .count(entry => entry.reel.slot == slot)
       + splices_of(entries).count(pair => pair.0.slot == slot)
       + entries.filter(entry => entry.outcome is :not_due).count(entry => entry.reel.slot == slot)
     == entries.count(entry => entry.reel.slot == slot)

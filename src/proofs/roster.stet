@@ -3,8 +3,8 @@ part of roster
 
 // Whether `latest` is no earlier than the splice's margin, the break and what comes next make it.
 spec fn leaves_room(booking: Booking, next_start: Int, shift: Shift) -> Bool {
-  booking.latest
-    >= last_clear_start(min(booking.with_margin, next_start - shift.splice_time), shift)
+  last_end = min(booking.runout - max(shift.margin, 1), next_start)
+  booking.latest >= last_clear_start(last_end - shift.splice_time, shift)
 }
 
 // Whether each splice has a start that leaves time for the others, and `latest` is no earlier than
@@ -31,8 +31,7 @@ spec fn is_booking_of(operator: Int, booking: Booking, entries: [Entry], shift: 
     and splice.operator == operator
     and may_start(booking.earliest, entry.reel, shift)
     and may_start(booking.latest, entry.reel, shift)
-    and entry.reel.runout is some(runout)
-    and booking.with_margin == runout - max(shift.margin, 1) - shift.splice_time
+    and entry.reel.runout == booking.runout
 }
 
 spec fn is_given_to(operator: Int, entry: Entry) -> Bool {
@@ -87,7 +86,7 @@ spec fn has_no_room(list: [Booking], reel: Reel, shift: Shift) -> Bool {
 
 spec fn is_narrowed(booking: Booking, before: Booking) -> Bool {
   booking.entry == before.entry
-    and booking.with_margin == before.with_margin
+    and booking.runout == before.runout
     and booking.earliest >= before.earliest
     and booking.latest <= before.latest
 }
