@@ -3,7 +3,7 @@
 import csv
 import smtp
 import unicode
-import ./forecast { BoardsPerHour, Count, Percent, Supply, Time }
+import ./forecast { BoardsPerHour, Count, Forecast, Percent, Supply, Time }
 import ./reel { Reel }
 import ./runouts
 import ./stock { Spare }
@@ -182,22 +182,20 @@ spec fn Export.is_reel_of(
 ) -> Bool {
   reel.slot == row.slot
     and reel.part == row.part
-    and @is_on_job(row.slot) == (reel.supply is not none)
-    and (@is_on_job(row.slot) or reel.runout is none)
+    and @is_on_job(row.slot) == (reel.forecast is not :idle)
+    and reel.forecast.is_exact(counted_at, rate)
     and reel.feeds_from is none
     and reel.spare is none
     and every used in @job {
       every reject in @rejects {
-        if used.cells.slot == row.slot and reject.cells.part == row.part {
-          supply = Supply {
+        if used.cells.slot == row.slot
+            and used.cells.picks_per_board > 0
+            and reject.cells.part == row.part {
+          reel.forecast.supply() == Supply {
             remaining: row.remaining,
             picks_per_board: used.cells.picks_per_board,
             rejects: reject.cells.reject_percent,
           }
-
-          supply.is_never_late(reel.runout, counted_at, rate)
-            and supply.is_never_early(reel.runout, counted_at, rate)
-            and (supply.picks_per_board == 0 or reel.supply == supply)
         }
       }
     }
@@ -257,7 +255,7 @@ pub fn Export.reels(self, counted_at: Time, rate: BoardsPerHour) -> List<Reel> {
       0
     }
 
-    var supply: Supply? = none
+    var forecast: Forecast = :idle
     if picks_per_board > 0 {
       if part.is_empty() {
         fail bad_line("slots.csv", row.line, "the job uses slot {slot}, but it has no part")
@@ -266,11 +264,10 @@ pub fn Export.reels(self, counted_at: Time, rate: BoardsPerHour) -> List<Reel> {
       at = rejects.get(part)
         else fail bad_line("slots.csv", row.line, "part {part} isn't in rejects.csv")
       percent = @rejects[at].cells.reject_percent
-      supply = Supply { remaining, picks_per_board, rejects: percent }
+      forecast = Supply { remaining, picks_per_board, rejects: percent }.forecast(counted_at, rate)
     }
 
-    runout = if supply is some(used) { used.runout(counted_at, rate) } else { none }
-    reels.push(Reel { slot, part, runout, supply })
+    reels.push(Reel { slot, part, forecast })
   }
 
   reels

@@ -1,4 +1,5 @@
 import random
+import ./forecast { Picks }
 
 fn reels_from(slots: Str = "A1,R1,100", job: Str = "A1,2", rejects: Str = "R1,0") -> List<Reel> {
   read_export(
@@ -13,22 +14,28 @@ fn problem(slots: Str = "A1,R1,100", job: Str = "A1,2", rejects: Str = "R1,0") -
   "no problem"
 }
 
-fn supply_of(remaining: Count, picks_per_board: Count, rejects: Percent) -> Supply {
-  Supply { remaining, picks_per_board, rejects }
+fn runs_out(time: Time, remaining: Count, picks_per_board: Picks, rejects: Percent) -> Forecast {
+  :runs_out(time, Supply { remaining, picks_per_board, rejects })
 }
 
 test "each slot is forecast from its own picks and its part's reject rate" {
   expect reels_from("A1,R1,100\nA2,C1,100\nA3,R1,100", "A3,5\nA2,1\nA1,2", "C1,0.5\nU9,3\nR1,10")
     == [
-      Reel { slot: "A1", part: "R1", runout: 1000 + 45 * 60, supply: supply_of(100, 2, 10) },
-      Reel { slot: "A2", part: "C1", runout: 1000 + 99 * 60, supply: supply_of(100, 1, 0.5) },
-      Reel { slot: "A3", part: "R1", runout: 1000 + 18 * 60, supply: supply_of(100, 5, 10) },
+      Reel { slot: "A1", part: "R1", forecast: runs_out(1000 + 45 * 60, 100, 2, 10) },
+      Reel { slot: "A2", part: "C1", forecast: runs_out(1000 + 99 * 60, 100, 1, 0.5) },
+      Reel { slot: "A3", part: "R1", forecast: runs_out(1000 + 18 * 60, 100, 5, 10) },
     ]
 }
 
 test "a slot that the job doesn't use is kept, and needs no part or reject rate" {
-  expect reels_from("A1,X,100\nA2,,0", "A1,0")
-    == [Reel { slot: "A1", part: "X", runout: none }, Reel { slot: "A2", part: "", runout: none }]
+  expect reels_from("A1,X,100\nA2,,0", "A1,0") == [
+    Reel { slot: "A1", part: "X", forecast: :idle },
+    Reel { slot: "A2", part: "", forecast: :idle },
+  ]
+}
+
+test "a reel that the job doesn't use never runs out" {
+  expect reels_from("A1,R1,{each(0, 5000)}", "A1,0", "R1,1")[0].forecast == :idle
 }
 
 test "a spreadsheet's export is read" {

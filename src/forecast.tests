@@ -1,12 +1,12 @@
 // Returns how many seconds a reel lasts.
-fn lasts(remaining: Count, picks_per_board: Count, rejects: Percent, rate: BoardsPerHour) -> Time? {
-  Supply { remaining, picks_per_board, rejects }.runout(0, rate)
+fn lasts(remaining: Count, picks_per_board: Picks, rejects: Percent, rate: BoardsPerHour) -> Time? {
+  Supply { remaining, picks_per_board, rejects }.forecast(0, rate).runout()
 }
 
 test "a reel lasts until its last whole board is finished" {
   expect lasts(1000, 4, 0, 60) == 250 * 60
   expect lasts(1003, 4, 0, 60) == 250 * 60
-  expect Supply { remaining: 8, picks_per_board: 4, rejects: 0 }.runout(1000, 60) == 1120
+  expect Supply { remaining: 8, picks_per_board: 4, rejects: 0 }.forecast(1000, 60).runout() == 1120
 }
 
 test "expected rejects are taken off first, even a part of one" {
@@ -23,10 +23,6 @@ test "a reel that can't build one board has already run out" {
   expect lasts(0, 1, 0, 60) == 0
   expect lasts(3, 4, 0, 60) == 0
   expect lasts(5000, 1, 100, 60) == 0
-}
-
-test "a reel that the job doesn't use never runs out" {
-  expect lasts(each(0, 5000), 0, 1, 60) is none
 }
 
 test "the largest numbers don't overflow" {

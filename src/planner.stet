@@ -57,7 +57,7 @@ pub fn Plan.with_spares(
   claim result.entries.any(entry => entry.outcome is :uncovered(_)) or every reel in reels {
     any last in result.entries {
       last.reel.slot == reel.slot
-        and if last.reel.runout is some(runout) { runout > shift.end + shift.handover }
+        and if last.reel.forecast is :runs_out(runout, _) { runout > shift.end + shift.handover }
     }
   }
 

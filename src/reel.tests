@@ -1,11 +1,18 @@
+// Returns a reel for a test that only cares when it runs out. With no runout, its slot is idle.
+pub fn reel_until(runout: Time?, slot: Str, part: Str = "p") -> Reel {
+  time = runout else return Reel { slot, part, forecast: :idle }
+  supply = Supply { remaining: time, picks_per_board: 1, rejects: 0 }
+  Reel { slot, part, forecast: :runs_out(time, supply) }
+}
+
 // Returns when each reel runs out, at a board a minute.
 fn runouts_with(supply: Supply, spares: [Int]) -> List<Time?> {
-  var reel = Reel { slot: "s", part: "p", runout: supply.runout(0, 60), supply }
-  var runouts = List.filled(1, reel.runout)
+  var reel = Reel { slot: "s", part: "p", forecast: supply.forecast(0, 60) }
+  var runouts = List.filled(1, reel.forecast.runout())
   for remaining in spares {
     next = reel.followed_by(Spare { name: "r", part: "p", remaining }, 0, 60)
-    expect next.feeds_from == reel.runout
-    runouts.push(next.runout)
+    expect next.feeds_from == reel.forecast.runout()
+    runouts.push(next.forecast.runout())
     reel = next
   }
 

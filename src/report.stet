@@ -23,10 +23,10 @@ spec fn Report.shows_reel(self, row: [Text], column: Int, reel: Reel) -> Bool {
   0 <= column <= row.size - 3
     and row[column] == reel.slot
     and row[column + 1] == reel.part
-    and match reel.runout {
-      some(runout) => @shows_time(row[column + 2], runout)
-      none if reel.supply is none => row[column + 2] == "not on this job"
-      none => row[column + 2] == "after 9999"
+    and match reel.forecast {
+      :idle => row[column + 2] == "not on this job"
+      :runs_out(runout, _) => @shows_time(row[column + 2], runout)
+      :outlasts_calendar(_) => row[column + 2] == "after 9999"
     }
 }
 
@@ -227,10 +227,10 @@ fn Report.due_columns(self) -> List<Text> {
 fn Report.splice_columns(self) -> List<Text> { window_columns + @due_columns() }
 
 fn Report.reel_cells(self, reel: Reel) -> List<Text> {
-  runs_out: Text = match reel.runout {
-    some(runout) => @time(runout)
-    none if reel.supply is none => "not on this job"
-    none => "after 9999"
+  runs_out: Text = match reel.forecast {
+    :idle => "not on this job"
+    :runs_out(runout, _) => @time(runout)
+    :outlasts_calendar(_) => "after 9999"
   }
 
   [reel.slot, reel.part, runs_out]

@@ -1,4 +1,5 @@
 import smtp
+import ./reel { reel_until }
 import ./shift { Shift }
 
 const six_oclock = 1_799_301_600  // On 7 January 2027, in UTC.
@@ -12,11 +13,8 @@ fn person(name: Str) -> smtp.Mailbox {
 fn report_of(minutes: [Int?], names: [Text]) -> Report {
   var reels = List<Reel>()
   for index, lasts in minutes {
-    reels.push(Reel {
-      slot: "s{index}",
-      part: "p{index}",
-      runout: lasts.map(n => Time(six_oclock + n * 60)),
-    })
+    runout = lasts.map(n => Time(six_oclock + n * 60))
+    reels.push(reel_until(runout, "s{index}", "p{index}"))
   }
 
   shift = Shift {

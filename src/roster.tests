@@ -1,13 +1,14 @@
 import random
 import ./forecast { Time }
 import ./planner { Plan }
+import ./reel { reel_until }
 import ./shift { Break, shift_with_break, usual_shift }
 import ./stock { Spare }
 
 // Each pair is a slot's previous runout and its next.
 fn reels_of(runouts: [(Time?, Time)]) -> List<Reel> {
   spare = Spare { name: "r", part: "p", remaining: 1 }
-  runouts.map(((feeds_from, runout)) => Reel { slot: "s", part: "p", runout, feeds_from, spare })
+  runouts.map(((feeds_from, runout)) => Reel { ..reel_until(runout, "s"), feeds_from, spare })
 }
 
 fn dealt(reels: [Reel], shift: Shift) -> List<Entry> {
@@ -163,7 +164,7 @@ fn cost_of(reel: Reel, list: [Reel], place: Size, shift: Shift) -> (Bool, Int)? 
 
   var is_put_off = false, most_taken = 0
   for at, start in soonest_starts(longer, shift) {
-    runout = longer[at].runout else panic("the reel runs out")
+    runout = longer[at].forecast.runout() else panic("the reel runs out")
     if start + shift.splice_time > min(runout - 1, shift.end) { return none }
     if shift.crew_break is some(crew_break) and start >= crew_break.end {
       if at != place and before[at] < crew_break.end { return none }

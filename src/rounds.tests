@@ -1,5 +1,6 @@
 import ./forecast { Time, last_time }
 import ./planner { Plan }
+import ./reel { reel_until }
 import ./shift { Break, is_during_break, shift_with_break, usual_shift }
 
 // Its margin is so long that every splice is done as early as it can be.
@@ -9,7 +10,7 @@ fn hurried_shift(operators: Size) -> Shift {
 
 fn reels_of(runouts: [Time?]) -> List<Reel> {
   var reels = List<Reel>()
-  for index, runout in runouts { reels.push(Reel { slot: "s{index}", part: "p", runout }) }
+  for index, runout in runouts { reels.push(reel_until(runout, "s{index}")) }
   reels
 }
 
@@ -175,7 +176,7 @@ test "if any schedule keeps every margin, the plan does" (
   plan = Plan(reels_of(runouts.map(runout => some(Time(runout)))), shift)
   keeps_all = plan.entries.all(
     entry => entry.outcome is :splice(splice)
-      and entry.reel.runout is some(runout)
+      and entry.reel.forecast.runout() is some(runout)
       and splice.end + shift.margin <= runout
   )
 

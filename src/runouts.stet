@@ -11,11 +11,7 @@ import ./stock { Fit, Spare, Stock }
 // Whether the reel's runout is the one that its supply gives.
 pub spec fn is_forecast(reel: Reel, counted_at: Time, rate: BoardsPerHour) -> Bool {
   opaque
-  match reel.supply {
-    some(supply) => supply.is_never_late(reel.runout, counted_at, rate)
-      and supply.is_never_early(reel.runout, counted_at, rate)
-    none => reel.runout is none
-  }
+  reel.forecast.is_exact(counted_at, rate)
 }
 
 // Whether there's one reel for each slot, and it's the one that was counted.
@@ -47,10 +43,10 @@ spec fn last_of(slot: Str, entries: [Entry], end: Int) -> Int? {
 spec fn takes_over(reel: Reel, previous: Entry) -> Bool {
   previous.outcome is :splice(_)
     and reel.part == previous.reel.part
-    and reel.feeds_from == previous.reel.runout
+    and previous.reel.forecast is :runs_out(runout, so_far)
+    and reel.feeds_from == runout
     and previous.reel.spare is some(spare)
-    and previous.reel.supply is some(so_far)
-    and reel.supply is some(supply)
+    and reel.forecast.supply() is some(supply)
     and supply.remaining == so_far.remaining + spare.remaining
     and supply.picks_per_board == so_far.picks_per_board
     and supply.rejects == so_far.rejects
@@ -95,7 +91,7 @@ pub spec fn uses_stock_once(entries: [Entry], spares: [Spare]) -> Bool {
 // Whether the reel feeds for longer than a splice and its margin take, and either isn't due or has
 // a window that an idle crew could splice it in.
 spec fn can_be_covered(reel: Reel, shift: Shift) -> Bool {
-  if reel.runout is some(runout) {
+  if reel.forecast is :runs_out(runout, _) {
     reel.feeds_from is some(previous)
       and runout - previous > shift.splice_time + shift.margin
       and (runout > shift.end + shift.handover
@@ -151,7 +147,7 @@ fn is_sooner(a: Pending, b: Pending) -> Bool { a.order() < b.order() }
 fn fit_of(next: Reel, shift: Shift) -> Fit {
   claim (result is :good) == can_be_covered(next, shift)
 
-  runout = next.runout else return :good
+  runout = next.forecast.runout() else return :good
   previous = next.feeds_from else panic("a spare follows a runout")
   if runout - previous <= shift.splice_time + shift.margin { return :too_small }
   if shift.due_runout(next) is none { return :good }

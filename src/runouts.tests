@@ -9,7 +9,7 @@ const boards_per_hour = 180
 
 fn reel_of(slot: Str, part: Str, remaining: Int, picks: Int = 1, rejects: Int = 0) -> Reel {
   supply = Supply { remaining, picks_per_board: picks, rejects: Percent(rejects) }
-  Reel { slot, part, runout: supply.runout(0, boards_per_hour), supply }
+  Reel { slot, part, forecast: supply.forecast(0, boards_per_hour) }
 }
 
 fn spares_of(counts: [Int]) -> List<Spare> {
@@ -25,7 +25,8 @@ fn summary(reels: [Reel], spares: [Spare]) -> List<Text> {
       :not_due => "not due"
     }
 
-    "{entry.reel.slot} {entry.reel.runout else -1} {entry.reel.spare?.name else "none"} {outcome}"
+    runout = entry.reel.forecast.runout() else -1
+    "{entry.reel.slot} {runout} {entry.reel.spare?.name else "none"} {outcome}"
   })
 }
 
@@ -53,13 +54,13 @@ test "a runout that there's no time for takes its spare, and is its slot's last"
 }
 
 test "a slot that's idle, or lasts past the calendar, takes no more spares" {
-  idle = Reel { slot: "A", part: "p", runout: none }
+  idle = Reel { slot: "A", part: "p", forecast: :idle }
   expect summary([idle, reel_of("B", "p", 10)], spares_of([Int.max_value(), 50]))
     == ["B 200 R0 spliced", "A -1 none not due", "B -1 none not due"]
 }
 
 fn model_runout(first: Reel, added: Int) -> Int {
-  supply = first.supply else panic("the slot is on the job")
+  :runs_out(_, supply) = first.forecast else panic("the slot runs out")
   good_parts = (Int(supply.remaining) + added) * (100 - supply.rejects.units / 1_000_000) / 100
   good_parts / supply.picks_per_board * 20
 }
@@ -97,7 +98,7 @@ fn expect_settled(plan: Plan, reels: [Reel], spares: [Spare]) {
     spare: Spare? = with_window.first() else big_enough.first()
     unused.retain(other => other != spare)
     expect (entry.reel.slot, entry.reel.part) == (first.slot, first.part)
-    expect entry.reel.runout == runout and entry.reel.feeds_from == previous[slot]
+    expect entry.reel.forecast.runout() == runout and entry.reel.feeds_from == previous[slot]
     expect entry.reel.spare == spare and (entry.outcome is :not_due) == not is_due
     if entry.outcome is :splice(_) {
       added[slot] += spare?.remaining else panic("a splice needs a spare")
@@ -129,7 +130,7 @@ fn expect_well_placed(plan: Plan) {
   }
 
   for entry in plan.entries {
-    runout = entry.reel.runout else panic("the slot is on the job")
+    runout = entry.reel.forecast.runout() else panic("the slot is on the job")
     soonest = entry.reel.feeds_from else shift.start
     if entry.outcome is :splice(splice) {
       own = lists[splice.operator]

@@ -39,7 +39,7 @@ pub spec fn is_never_double_booked(entries: [Entry]) -> Bool {
 
 // Whether a splice that ends at this time beats the runout, and is within the shift.
 pub spec fn is_early_enough(end: Int, reel: Reel, shift: Shift) -> Bool {
-  reel.runout is some(runout) and end < runout and end <= shift.end
+  reel.forecast is :runs_out(runout, _) and end < runout and end <= shift.end
 }
 
 // Whether nobody is at work on this entry for any second of the break. `is_in_time` asks the same
@@ -53,7 +53,7 @@ pub spec fn leaves_break_free(entry: Entry, shift: Shift) -> Bool {
 
 // Whether the reel is safe, or else is listed as uncovered.
 pub spec fn is_in_time(entry: Entry, shift: Shift) -> Bool {
-  is_due = entry.reel.runout is some(runout) and runout <= shift.end + shift.handover
+  is_due = entry.reel.forecast is :runs_out(runout, _) and runout <= shift.end + shift.handover
   match entry.outcome {
     :splice(splice) => is_due
       and splice.operator < shift.operators
@@ -68,14 +68,16 @@ pub spec fn is_in_time(entry: Entry, shift: Shift) -> Bool {
 
 pub spec fn is_in_runout_order(entries: [Entry]) -> Bool {
   every j, later in entries {
-    if later.reel.runout is some(limit) {
-      every i in 0..j { entries[i].reel.runout is some(runout) and runout <= limit }
+    if later.reel.forecast is :runs_out(limit, _) {
+      every i in 0..j {
+        entries[i].reel.forecast is :runs_out(runout, _) and runout <= limit
+      }
     }
   }
 }
 
 pub spec fn keeps_margin(end: Int, reel: Reel, shift: Shift) -> Bool {
-  reel.runout is some(runout) and end < runout and runout - end >= shift.margin
+  reel.forecast is :runs_out(runout, _) and end < runout and runout - end >= shift.margin
 }
 
 // Whether the operator goes home, or begins one of these entries' splices, at this time.

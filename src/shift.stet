@@ -48,7 +48,7 @@ pub fn Shift.first_start(self, reel: Reel) -> Int {
 
 // Returns the reel's runout, or none if this shift can leave the reel.
 pub fn Shift.due_runout(self, reel: Reel) -> Time? {
-  runout = try reel.runout
+  runout = try reel.forecast.runout()
   if runout > @end + @handover { none } else { runout }
 }
 

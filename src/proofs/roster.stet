@@ -31,7 +31,8 @@ spec fn is_booking_of(operator: Int, booking: Booking, entries: [Entry], shift: 
     and splice.operator == operator
     and may_start(booking.earliest, entry.reel, shift)
     and may_start(booking.latest, entry.reel, shift)
-    and entry.reel.runout == booking.runout
+    and entry.reel.forecast is :runs_out(runout, _)
+    and booking.runout == runout
 }
 
 spec fn is_given_to(operator: Int, entry: Entry) -> Bool {

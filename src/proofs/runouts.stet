@@ -1,7 +1,9 @@
 // What holds each time around the loop in runouts.stet, and why.
 part of runouts
 
-spec fn due_at(reel: Reel) -> Int { reel.runout else last_time + 1 }
+spec fn due_at(reel: Reel) -> Int {
+  if reel.forecast is :runs_out(runout, _) { runout } else { last_time + 1 }
+}
 
 // Whether the entries are right so far, and each slot that isn't closed has its next reel pending.
 spec fn is_on_track(
