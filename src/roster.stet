@@ -1,5 +1,5 @@
 // Deals out splices that may have to wait for their slots' previous runouts.
-part proofs/roster
+part dealer, proofs/roster
 
 import ./forecast { Time, last_time }
 import ./reel { Reel }
@@ -18,29 +18,14 @@ data Booking {
   latest: Int,    // and this for those below.
 }
 
-// A place in an operator's list where a new splice fits.
-data Opening { operator: Size, place: Size }
-
-// What the splices below a place in a list ask of a new one there. They can only be delayed by one
-// on their own side of the break, so each side has the last start that costs them no margin.
-data Below {
-  keeps_earlier: Int = last_time,
-  keeps_later: Int = last_time,
-  earlier_time: Int = 0,  // How long those before the break take.
-}
-
 // Until it's finished, a splice is only pencilled in: its operator is settled, but not its time.
 pub type Roster {
   pub readonly shift: Shift,
   pub readonly entries: List<Entry>,
   lists: List<List<Booking>>,  // Each operator's splices, in the order that they'll be done.
-  turn: Size,
-
-  // The soonest that this round of turns could begin without spares. It's none once a splice has
-  // had to leave that way of dealing.
-  round_start: Int?,
+  dealer: Dealer,
 }
-  claim @lists.size == @shift.operators and (@turn < @lists.size or @turn == 0)
+  claim @lists.size == @shift.operators and (@dealer.turn < @lists.size or @dealer.turn == 0)
   claim every entry in @entries { is_in_time(entry, @shift) and waits_for_reel(entry) }
   claim every list in @lists { is_workable(list, @shift) }
   claim every operator, list in @lists { is_list_of(operator, list, @entries, @shift) }
@@ -109,14 +94,17 @@ pub fn Roster.new(shift: Shift) -> Roster {
     shift,
     entries: [],
     lists: List.filled(shift.operators, List<Booking>()),
-    turn: 0,
-    round_start: shift.put_off(shift.start),
+    dealer: Dealer(shift),
   }
 }
 
-// Returns the last start that takes no margin from the splice, beyond what it has lost already.
-fn Booking.last_free_start(self, shift: Shift) -> Int {
-  max(shift.last_start_with_margin(@runout), @earliest)
+fn Booking.new(entry: Size, reel: Reel, runout: Time, shift: Shift) -> Booking {
+  Booking {
+    entry,
+    runout,
+    earliest: shift.first_start(reel),
+    latest: shift.brought_forward(shift.deadline(runout) - shift.splice_time),
+  }
 }
 
 // Returns the booking with the times that are left to it at this place in the list.
@@ -131,105 +119,6 @@ fn Booking.squeezed_into(self, list: [Booking], place: Size, shift: Shift) -> Bo
   }
 
   booking
-}
-
-// Returns false if the booking fits nowhere in the list, even without a break. On a crowded line
-// that's most lists, and it's quicker to find than what each place would cost.
-fn may_fit(booking: Booking, list: [Booking], shift: Shift) -> Bool {
-  claim result or fits_nowhere(booking, list, shift)
-
-  var latest = booking.latest
-  for above in reverse list {
-    if max(booking.earliest, above.earliest + shift.splice_time) <= latest { return true }
-    latest = min(booking.latest, above.latest - shift.splice_time)
-  }
-
-  booking.earliest <= latest
-}
-
-// Takes in the next splice up the list.
-fn Below.add(edit self, booking: Booking, shift: Shift) {
-  if shift.is_after_break(booking.earliest) {
-    @keeps_later = min(@keeps_later, booking.last_free_start(shift)) - shift.splice_time
-  } else {
-    @keeps_earlier = min(@keeps_earlier, booking.last_free_start(shift)) - shift.splice_time
-    @earlier_time += shift.splice_time
-  }
-}
-
-fn Below.is_pushed_past_break(self, start: Int, shift: Shift) -> Bool {
-  @earlier_time > 0 and shift.is_after_break(shift.put_off(start + @earlier_time))
-}
-
-// Returns the most margin that starting the booking here takes from it, or from a splice below.
-fn Below.lost_margin(self, booking: Booking, start: Int, shift: Shift) -> Int {
-  delays_none = if shift.is_after_break(start) { @keeps_later } else { @keeps_earlier }
-  max(start - min(booking.last_free_start(shift), delays_none), 0)
-}
-
-// Returns the place that the splice would have without spares, unless that begins one too early.
-// That dealing never starts a splice after both `wanted_start` and the start of its round, so if
-// this one has to wait longer, it or one above it would have begun before its previous runout.
-fn Roster.usual_opening(self, booking: Booking, wanted_start: Int) -> Opening? {
-  claim if result is some(opening) {
-    opening.operator < @lists.size
-      and fits(booking, @lists[opening.operator], opening.place, @shift)
-  }
-
-  round_start = try @round_start
-  list = try @lists.get(@turn)
-  squeezed = booking.squeezed_into(list, list.size, @shift)
-  if squeezed.earliest > min(squeezed.latest, max(round_start, wanted_start)) { return none }
-  Opening { operator: @turn, place: list.size }
-}
-
-// Returns the opening that takes the least margin from any one splice, but only puts this one off
-// for the break if it has to. A tie goes to the operator whose turn comes first, and to the end of
-// their list.
-fn Roster.best_opening(self, booking: Booking, wanted_start: Int) -> Opening? {
-  claim if result is some(opening) {
-    opening.operator < @lists.size
-      and fits(booking, @lists[opening.operator], opening.place, @shift)
-  } else {
-    every list in @lists { fits_nowhere(booking, list, @shift) }
-  }
-
-  var best: Opening? = none, least_cost = (false, 0)
-  for waited in 0..@lists.size {
-    invariant if best is some(opening) {
-      opening.operator < @lists.size
-        and fits(booking, @lists[opening.operator], opening.place, @shift)
-    } else {
-      every other, list in @lists {
-        if (if other >= @turn { other - @turn } else { other - @turn + @lists.size }) < waited {
-          fits_nowhere(booking, list, @shift)
-        }
-      }
-    }
-
-    operator = (@turn + waited) % @lists.size
-    list = @lists[operator]
-    if not may_fit(booking, list, @shift) { continue }
-    var below = Below {}
-    for place in reverse 0..list.size + 1 {
-      if place < list.size { below.add(list[place], @shift) }
-      squeezed = booking.squeezed_into(list, place, @shift)
-      if squeezed.earliest > squeezed.latest { continue }
-      is_put_off =
-        @shift.is_after_break(squeezed.earliest) and not @shift.is_after_break(wanted_start)
-      cost = (is_put_off, below.lost_margin(booking, squeezed.earliest, @shift))
-      if best is not none and least_cost <= cost { continue }
-
-      // The splices below are more urgent, so it's no worse for this one to follow the break
-      // instead.
-      if best is not none and below.is_pushed_past_break(squeezed.earliest, @shift) { continue }
-      best = Opening { operator, place }
-      least_cost = cost
-      if cost == (false, 0) { return best }
-    }
-  }
-
-  best
 }
 
 // Inserts the booking, and takes the time that it needs from those below and above it.
@@ -291,69 +180,45 @@ pub fn Roster.add(edit self, take reel: Reel) -> Bool {
   claim @entries[@entries.size - 1].reel == reel
     and result == (@entries[@entries.size - 1].outcome is :splice(_))
 
-  spec before = self
-  var outcome: Outcome = :not_due
-  if @shift.due_runout(reel) is some(runout) {
-    outcome = if reel.spare is none {
-      :uncovered(:no_spare)
-    } else {
+  outcome: Outcome = match @shift.due_runout(reel) {
+    none => :not_due
+    some(_) if reel.spare is none => :uncovered(:no_spare)
+    some(runout) => {
+      booking = Booking(@entries.size, reel, runout, @shift)
+      if @dealer.deal(booking, @lists, @shift) is some(opening) {
+        @book(reel, booking, opening)
+        return true
+      }
+
+      proof no_fit_is_no_room(booking, @lists, reel, @shift)
       schedule.out_of_time(runout, @shift)
-    }
-
-    booking = Booking {
-      entry: @entries.size,
-      runout,
-      earliest: @shift.first_start(reel),
-      latest: @shift.brought_forward(@shift.deadline(runout) - @shift.splice_time),
-    }
-
-    wanted_start = @shift.wanted_start(runout)
-    usual = @usual_opening(booking, wanted_start)
-    if reel.spare is not none
-        and (usual else @best_opening(booking, wanted_start)) is some(opening) {
-      Opening { operator, place } = opening
-      insert(edit @lists[operator], place, booking, @shift)
-      @turn = (operator + 1) % @lists.size
-      if usual is none { @round_start = none }
-      if @turn == 0 and @round_start is some(last) {
-        @round_start = @shift.put_off(last + @shift.splice_time)
-      }
-
-      start = @lists[operator][place].earliest
-      outcome = :splice(Splice { operator, start, end: start + @shift.splice_time })
-      proof inserting_keeps_list(
-        operator,
-        @lists[operator],
-        before.lists[operator],
-        place,
-        booking,
-        @entries,
-        Entry { reel, outcome },
-        @shift,
-      )
-      prove every entry in @entries {
-        if lacks_time(entry) { has_no_room(@lists[operator], entry.reel, @shift) }
-      } by {
-        inserting_makes_no_room(
-          @lists[operator],
-          before.lists[operator],
-          place,
-          booking,
-          entry.reel,
-          @shift,
-        )
-      }
-    } else {
-      prove every list in @lists {
-        if reel.spare is not none { has_no_room(list, reel, @shift) }
-      } by {
-        no_fit_is_no_room(booking, list, reel, @shift)
-      }
     }
   }
 
   @entries.push(Entry { reel, outcome })
-  outcome is :splice(_)
+  false
+}
+
+// Puts the booking in the opening, and pencils in the reel's splice at its earliest start.
+fn Roster.book(edit self, take reel: Reel, booking: Booking, opening: Opening) {
+  proved require is_new_booking(booking, reel, @entries, @shift)
+  proved require is_open_to(booking, opening, @lists, @shift)
+  claim @shift == old @shift
+  claim @entries.size == old @entries.size + 1 and @entries[..@entries.size - 1] == old @entries
+  claim @entries[@entries.size - 1].reel == reel
+    and @entries[@entries.size - 1].outcome is :splice(_)
+
+  Opening { operator, place } = opening
+  spec before = @lists[operator]
+  insert(edit @lists[operator], place, booking, @shift)
+  start = @lists[operator][place].earliest
+  splice = Splice { operator, start, end: start + @shift.splice_time }
+  entry = Entry { reel, outcome: :splice(splice) }
+
+  spec list = @lists[operator]
+  proof inserting_keeps_list(operator, list, before, place, booking, @entries, entry, @shift)
+  proof inserting_makes_no_room(list, before, place, booking, @entries, @shift)
+  @entries.push(entry)
 }
 
 // Moves each of the operator's splices as close to its margin as the break and the next one allow.

@@ -35,6 +35,18 @@ spec fn is_booking_of(operator: Int, booking: Booking, entries: [Entry], shift: 
     and booking.runout == runout
 }
 
+// Whether the booking is for the next entry, whose reel is due and has a spare, and nothing but the
+// reel and the shift limits its times.
+spec fn is_new_booking(booking: Booking, reel: Reel, entries: [Entry], shift: Shift) -> Bool {
+  booking.entry == entries.size
+    and reel.spare is not none
+    and reel.forecast is :runs_out(runout, _)
+    and runout <= shift.end + shift.handover
+    and booking.runout == runout
+    and booking.earliest == first_clear_start(max(shift.start, reel.feeds_from else 0), shift)
+    and booking.latest == last_clear_start(min(runout - 1, shift.end) - shift.splice_time, shift)
+}
+
 spec fn is_given_to(operator: Int, entry: Entry) -> Bool {
   entry.outcome is :splice(splice) and splice.operator == operator
 }
@@ -64,6 +76,15 @@ spec fn fits(booking: Booking, list: [Booking], place: Int, shift: Shift) -> Boo
   earliest <= booking.latest
     and (place == list.size
       or earliest <= last_clear_start(list[place].latest - shift.splice_time, shift))
+}
+
+spec fn is_open_to(
+  booking: Booking,
+  opening: Opening,
+  lists: [List<Booking>],
+  shift: Shift,
+) -> Bool {
+  opening.operator < lists.size and fits(booking, lists[opening.operator], opening.place, shift)
 }
 
 spec fn fits_nowhere(booking: Booking, list: [Booking], shift: Shift) -> Bool {
@@ -129,29 +150,35 @@ proof fn inserting_makes_no_room(
   before: [Booking],
   place: Int,
   added: Booking,
-  reel: Reel,
+  entries: [Entry],
   shift: Shift,
 ) {
-  require has_no_room(before, reel, shift) and is_inserted(list, before, place, added)
-  claim has_no_room(list, reel, shift)
+  require is_inserted(list, before, place, added)
+  require every entry in entries {
+    if lacks_time(entry) { has_no_room(before, entry.reel, shift) }
+  }
+
+  claim every entry in entries {
+    if lacks_time(entry) { has_no_room(list, entry.reel, shift) }
+  }
 }
 
-proof fn no_fit_is_no_room(booking: Booking, list: [Booking], reel: Reel, shift: Shift) {
-  require fits_nowhere(booking, list, shift)
+proof fn no_fit_is_no_room(booking: Booking, lists: [List<Booking>], reel: Reel, shift: Shift) {
+  require every list in lists { fits_nowhere(booking, list, shift) }
   require every start: Int {
     if may_start(start, reel, shift) { booking.earliest <= start <= booking.latest }
   }
 
-  claim has_no_room(list, reel, shift)
-
-  prove every start: Int {
-    if may_start(start, reel, shift) {
-      any other in list { is_in_the_way(other, start, shift.splice_time) }
+  claim every list in lists { has_no_room(list, reel, shift) } by {
+    prove every start: Int {
+      if may_start(start, reel, shift) {
+        any other in list { is_in_the_way(other, start, shift.splice_time) }
+      }
+    } by {
+      place = list.find_where(other => start < other.earliest + shift.splice_time) else list.size
+      prove not fits(booking, list, place, shift)
+      prove place < list.size and is_in_the_way(list[place], start, shift.splice_time)
     }
-  } by {
-    place = list.find_where(other => start < other.earliest + shift.splice_time) else list.size
-    prove not fits(booking, list, place, shift)
-    prove place < list.size and is_in_the_way(list[place], start, shift.splice_time)
   }
 }
 
