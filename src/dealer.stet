@@ -57,12 +57,27 @@ fn keeps_to_round(booking: Booking, list: [Booking], round_start: Int, shift: Sh
   at_end.earliest <= at_end.latest and at_end.earliest <= last_start_without_spares
 }
 
-// What the splices below a place in a list ask of a new one there. They can only be delayed by one
-// on their own side of the break, so each side has the last start that costs them no margin.
+// What a splice costs at one opening. Costs are compared field by field, so each field outweighs
+// all those after it.
+data Cost {
+  pushes_past_break: Bool,  // A more urgent splice would have to follow the break to make room.
+  is_put_off: Bool,         // It would follow the break, though its margin calls for it sooner.
+  lost_margin: Int,         // The most that it takes from any one splice, itself included.
+}
+
+Cost is Ordered
+
+const no_cost = Cost { pushes_past_break: false, is_put_off: false, lost_margin: 0 }
+
+data Offer { opening: Opening, cost: Cost }
+
+// Sums up the splices below a place in a list. A start there is free if it takes no margin from
+// them. Short of pushing one past the break, a new splice only delays those on its own side of it,
+// so each side has its own last free start.
 data Below {
-  keeps_earlier: Int = last_time,
-  keeps_later: Int = last_time,
-  earlier_time: Int = 0,  // How long those before the break take.
+  last_free_start_before_break: Int = last_time,
+  last_free_start_after_break: Int = last_time,
+  work_before_break: Int = 0,  // How long the splices on that side take.
 }
 
 // Returns the last start that takes no margin from the splice, beyond what it has lost already.
@@ -72,22 +87,29 @@ fn Booking.last_free_start(self, shift: Shift) -> Int {
 
 // Takes in the next splice up the list.
 fn Below.add(edit self, booking: Booking, shift: Shift) {
+  own = booking.last_free_start(shift)
   if shift.is_after_break(booking.earliest) {
-    @keeps_later = min(@keeps_later, booking.last_free_start(shift)) - shift.splice_time
+    @last_free_start_after_break = min(@last_free_start_after_break, own) - shift.splice_time
   } else {
-    @keeps_earlier = min(@keeps_earlier, booking.last_free_start(shift)) - shift.splice_time
-    @earlier_time += shift.splice_time
+    @last_free_start_before_break = min(@last_free_start_before_break, own) - shift.splice_time
+    @work_before_break += shift.splice_time
   }
 }
 
-fn Below.is_pushed_past_break(self, start: Int, shift: Shift) -> Bool {
-  @earlier_time > 0 and shift.is_after_break(shift.put_off(start + @earlier_time))
-}
+// Returns what it costs to start the booking at this time, just above these splices.
+fn Below.cost_of(self, booking: Booking, start: Int, shift: Shift) -> Cost {
+  follows_break = shift.is_after_break(start)
+  last_free_start = min(
+    booking.last_free_start(shift),
+    if follows_break { @last_free_start_after_break } else { @last_free_start_before_break },
+  )
 
-// Returns the most margin that starting the booking here takes from it, or from a splice below.
-fn Below.lost_margin(self, booking: Booking, start: Int, shift: Shift) -> Int {
-  delays_none = if shift.is_after_break(start) { @keeps_later } else { @keeps_earlier }
-  max(start - min(booking.last_free_start(shift), delays_none), 0)
+  Cost {
+    pushes_past_break: @work_before_break > 0
+      and shift.is_after_break(shift.put_off(start + @work_before_break)),
+    is_put_off: follows_break and not shift.is_after_break(shift.wanted_start(booking.runout)),
+    lost_margin: max(start - last_free_start, 0),
+  }
 }
 
 // Returns false if the booking fits nowhere in the list, even without a break. On a crowded line
@@ -104,9 +126,11 @@ fn may_fit(booking: Booking, list: [Booking], shift: Shift) -> Bool {
   booking.earliest <= latest
 }
 
-// Returns the opening that takes the least margin from any one splice, but only puts this one off
-// for the break if it has to. A tie goes to the operator whose turn comes first, and to the end of
-// their list.
+// Returns the opening that costs least. A tie goes to the operator whose turn comes first, and to
+// the end of their list.
+//
+// The winner never pushes a splice past the break. The new splice is the least urgent so far, so
+// it could always follow the break in that one's place.
 fn cheapest_opening(
   booking: Booking,
   lists: [List<Booking>],
@@ -119,11 +143,10 @@ fn cheapest_opening(
     none => every list in lists { fits_nowhere(booking, list, shift) }
   }
 
-  wanted_start = shift.wanted_start(booking.runout)
-  var best: Opening? = none, least_cost = (false, 0)
+  var best: Offer? = none
   for waited in 0..lists.size {
-    invariant if best is some(opening) {
-      is_open_to(booking, opening, lists, shift)
+    invariant if best is some(offer) {
+      is_open_to(booking, offer.opening, lists, shift)
     } else {
       every other, list in lists {
         if (if other >= turn { other - turn } else { other - turn + lists.size }) < waited {
@@ -140,19 +163,13 @@ fn cheapest_opening(
       if place < list.size { below.add(list[place], shift) }
       squeezed = booking.squeezed_into(list, place, shift)
       if squeezed.earliest > squeezed.latest { continue }
-      is_put_off =
-        shift.is_after_break(squeezed.earliest) and not shift.is_after_break(wanted_start)
-      cost = (is_put_off, below.lost_margin(booking, squeezed.earliest, shift))
-      if best is not none and least_cost <= cost { continue }
-
-      // The splices below are more urgent, so it's no worse for this one to follow the break
-      // instead.
-      if best is not none and below.is_pushed_past_break(squeezed.earliest, shift) { continue }
-      best = Opening { operator, place }
-      least_cost = cost
-      if cost == (false, 0) { return best }
+      cost = below.cost_of(booking, squeezed.earliest, shift)
+      if best is some(offer) and offer.cost <= cost { continue }
+      opening = Opening { operator, place }
+      if cost == no_cost { return opening }
+      best = Offer { opening, cost }
     }
   }
 
-  best
+  best?.opening
 }
