@@ -1,13 +1,19 @@
 # Reel Runout Splice Mailer
 
-Forecasts when each slot's reel runs out, and spreads the splices across the operators on shift. It
-prints the plan, mails it to the lead with the uncovered reels first, and mails each operator their
-own list.
+On a surface-mount line, a machine picks parts from reels of tape, one reel to a slot, and places
+them on circuit boards. If a reel runs out, the machine stops. An operator prevents that by splicing
+a new reel onto the end of the old one shortly beforehand.
 
-Build it with `stet release -o out/splice-mailer`, and keep the files in out/ together.
+This command plans those splices for the line's lead. It forecasts when each reel will run out, and
+spreads the splices across the operators on shift so that nobody has two at once. It prints the
+plan, mails it to the lead, and mails each operator their own list. A reel that can't be spliced in
+time is called *uncovered*, and those come first in the plan.
 
-## Running it
-Put four CSV files in a folder, as in example/. Other columns are ignored.
+## Planning a shift
+Build the program with `stet release -o out/splice-mailer`, and keep the files in out/ together.
+
+Put the first four of these CSV files in a folder, as in example/. The list of spare reels is
+optional, and may be anywhere. Other columns are ignored.
 
 | File | Columns |
 |-|-|
@@ -15,176 +21,125 @@ Put four CSV files in a folder, as in example/. Other columns are ignored.
 | job.csv | `slot`, `picks_per_board` |
 | rejects.csv | `part`, `reject_percent` (0.8 means 0.8%) |
 | crew.csv | `name`, `email`, `role` (one `lead`, and any number of `operator`) |
+| The spares | `reel`, `part`, `remaining` |
 
-To see a plan without mailing it:
+This plans a morning shift with spare reels and a break at noon, and mails nothing. Leave out
+`TZ=UTC` to work in your own time zone.
 
-    out/splice-mailer example --boards-per-hour 120 --counted-at 2027-01-07T05:50 \
-      --start 2027-01-07T06:00 --shift-end 2027-01-07T14:00 --dry-run
+    TZ=UTC out/splice-mailer example --boards-per-hour 120 --counted-at 2027-01-07T05:50 \
+      --start 2027-01-07T06:00 --shift-end 2027-01-07T14:00 --spares example/spares.csv \
+      --break-start 2027-01-07T12:00 --break-end 2027-01-07T12:30 --dry-run
 
-It begins:
+It prints this plan:
 
     Splice plan for Thu 7 Jan 2027 06:00:00 UTC to 14:00:00
-    Only the first runout of each slot is planned.
-
-    UNCOVERED: 2
-    Slot  Part          Runs out  Why
-    F04   LED-GRN-0603  06:03:30  no operator is free in time
-    F05   MCU-QFN48     06:04:00  no operator is free in time
-
-    SPLICES: 4
-    From      To        Slot  Part           Runs out  Operator
-    06:00:00  06:03:00  F02   CAP-100N-0402  06:03:30  Ann
-
-To mail it, give your own times and relay, with the password in the variable `RELAY_PASSWORD`:
-
-    out/splice-mailer example --boards-per-hour 120 --counted-at 2027-01-07T05:50 \
-      --shift-end 2027-01-07T14:00 --relay smtp.example.com:587 --relay-user line3
-
-- Times are local unless they end in an offset. Without `--start`, the plan starts in 2 to 3 minutes.
-- A splice takes `--splice-time` (3m), and ends `--margin` (5m) before its runout if there's room.
-- A reel is due if it runs out by `--handover` (30m) after the shift. The others are listed last.
-- Mail goes by STARTTLS. Use `--tls implicit` for port 465, or `--tls off` for a relay that has
-  neither TLS nor a login. `--help` has the rest.
-
-It exits with 0 if every reel is covered, 1 if some aren't, 2 for bad input, and 3 if the plan
-couldn't be printed or a mail may not have gone. Standard error says what became of each mail.
-
-### Planning the reels that follow
-That plans only the first runout of each slot. To plan them all, add `--spares example/spares.csv`,
-a CSV file with a row for each spare reel and the columns `reel`, `part` and `remaining`. The plan
-and the operators' mails then say which reel to fetch:
+    Break: 12:00:00 to 12:30:00
 
     UNCOVERED: 2
     Slot  Part          Runs out  New reel  Why
     F04   LED-GRN-0603  06:03:30  D-0518    no operator is free in time
     F05   MCU-QFN48     06:04:00  none      no spare reel
 
-- Each runout that's due takes the first unused spare of its part that puts it off by more than the
-  splice time plus the margin. The earliest runout chooses first.
-- It passes over a spare that would leave the slot's next runout due with no window, even for an
-  idle crew, because of the break or the shift's end. If they all would, it takes the first.
-- The slot's next runout is forecast from its count plus those of its spares so far, and its splice
-  can't begin before the previous runout.
-- A slot is followed until a runout isn't due or is uncovered, so it may have splices and then be
-  uncovered.
+    SPLICES: 6
+    From      To        Slot  Part           Runs out  New reel  Operator
+    06:00:00  06:03:00  F02   CAP-100N-0402  06:03:30  C-2210    Ann
+    06:00:00  06:03:00  F03   CAP-10U-0805   06:03:30  C-3307    Bo
+    08:35:00  08:38:00  F01   RES-10K-0402   08:43:30  R-1041    Ann
+    09:41:00  09:44:00  F08   IND-4U7-1210   09:49:00  L-0077    Bo
+    11:57:00  12:00:00  F01   RES-10K-0402   12:10:00  R-1042    Ann
+    13:25:00  13:28:00  F02   CAP-100N-0402  13:33:00  C-2211    Bo
 
-### Keeping the break free
-To keep splices out of the crew's break, with or without `--spares`, give both of its times:
+    NO SPLICE THIS SHIFT: 6
+    Slot  Part           Runs out
+    F06   CONN-USB-C     17:29:00
+    F03   CAP-10U-0805   18:31:30
+    F01   RES-10K-0402   19:03:30
+    F02   CAP-100N-0402  21:02:00
+    F08   IND-4U7-1210   8 Jan 02:25:00
+    F07   RES-0R-0603    not on this job
 
-    --break-start 2027-01-07T10:00 --break-end 2027-01-07T10:30
+Ann and Bo are both busy at 06:00, so nobody can get to F04, and there's no spare of F05's part. F01
+needs two new reels. Its second runs out during the break, so Ann splices it just before noon.
 
-- A splice may end just as the break starts, or begin just as it ends. One that would fall in the
-  break is brought forward. Failing that, it goes as soon after the break as it can, even with less
-  margin, or else its reel is uncovered.
-- The line runs on through the break, so no forecast is put off.
-- Every letter's opening ends with `Break: 10:00:00 to 10:30:00`, even if the break is outside the
-  plan.
+To mail the plan, give your own times, and name your mail relay in place of `--dry-run`. Put the
+relay's password in the variable `RELAY_PASSWORD`.
 
-### Limits
+    --relay smtp.example.com:587 --relay-user line3
+
+Mail goes by STARTTLS. Use `--tls implicit` for port 465, or `--tls off` for a relay that has
+neither TLS nor a login. Standard error says what became of each mail.
+
+The program exits with 0 if every reel is covered, 1 if some aren't (as here), 2 for bad input, and
+3 if the plan couldn't be printed or a mail may not have gone.
+
+## How the plan is made
+`--help` lists every option, and NOTES.md has the finer rules.
+
+**Times** are local unless they end in an offset. Without `--start`, the plan starts in 2 to 3
+minutes. A reel's *runout* is when its last whole board is finished. The reel is *due* if that's no
+later than `--handover` (30m) after the shift. Every other reel is listed last, with the slots that
+the job doesn't use. Each splice takes `--splice-time` (3m), and ends `--margin` (5m) before its
+runout if there's room.
+
+**With `--spares`,** each runout that's due is given a spare of its part, and the plan and the
+operators' mails say which reel to fetch. The slot's next runout is then forecast from its count
+plus those of its spares so far. A slot is followed until a runout isn't due or is uncovered, so it
+may have splices and then be uncovered. Without the option, only the first runout of each slot is
+planned, and the lead's letter says so.
+
+**The break** needs both of its times, and works with or without spares. A splice may end just as
+the break starts, or begin just as it ends. One that would fall in the break is brought forward.
+Failing that, it goes as soon after the break as it can, even with less margin, or else its reel is
+uncovered. The line runs on through the break. Every letter gives the break's times, even if it's
+outside the plan.
+
+## Limits
+- Planning again takes new counts and a new list of spares. Otherwise the reels that were spliced
+  are shown as `already out`.
+- A file that's cut short may still be accepted, and can hide a runout. A slot that job.csv leaves
+  out is taken to be idle, and the cut can change the last number, so that 12 picks are read as 1.
+- The line is taken to start at `--counted-at`. If it was running sooner on those counts, every
+  forecast is that much too late.
+- `--margin` should be at least one board's time, since the tape's last part can go up to a board
+  before the runout.
 - There's one break, for the whole crew. A second break, or staggered ones, can't be planned.
 - A break is refused if it ends more than 12 hours before the plan starts, or starts more than 12
   hours after the shift ends. A nearer one is accepted, even if its date is wrong.
-- No cell may span lines, in any of the five files, even in an ignored column. It can't be told from
-  rows that stray quotes, such as ditto marks, have joined. Quotes within one line are fine.
+- No cell may span lines, even in an ignored column. It can't be told from rows that stray quotes,
+  such as ditto marks, have joined. Quotes within one line are fine.
 - A runout past the year 9999, as from a placeholder for a count, is shown as `after 9999`.
-- A file that's cut short may still be accepted, and can hide a runout. A slot that job.csv leaves
-  out is taken to be idle, and the cut can change the last number, so that 12 picks are read as 1.
-- Planning again takes new counts and a new list of spares. Otherwise the reels that were spliced
-  are shown as `already out`.
-- The line is taken to start at `--counted-at`. If it was running sooner on those counts, every
-  forecast is that much too late.
 - A slow relay can deliver a list after the plan's start, and it still counts as mailed.
-- `--margin` should be at least one board's time. A runout is when the last whole board is finished,
-  and the tape's last part can go up to a board before that.
 
-## What's proved, and what's tested
-These are proved for every input, of a run that doesn't crash. The proofs assume the claims of
-Stet's libraries.
+## What's proved, and what's only tested
+What's proved holds for every input, in a run that doesn't crash, and assumes that Stet's libraries
+do what they claim. `stet prove --list-claims` lists each claim.
 
-**The export**
-- As many rows are read from each file as it has, not counting those whose cells are all blank. A
-  file is only accepted if none of its cells spans lines, so no row is swallowed by another.
-- Each row of slots.csv becomes exactly one reel, forecast from its own count, its slot's picks and
-  its part's reject rate.
-- Once their rows are read, slots.csv, job.csv and rejects.csv are refused if a slot or a part is
-  listed twice, the job names a slot that has no count, or a part that the job uses has no reject
-  rate. Otherwise they're accepted.
-- Each person has the name, address and role of their own row, and no two operators share a name or
-  an address.
-- Each spare has the name, part and count of its own row. Once their rows are read, the spares are
-  refused just when a reel is listed twice.
+**The input.** It's proved that no row of a file is lost or swallowed by another, and that each slot
+is forecast from its own count, picks and reject rate. Input is refused if it lists something twice
+or lacks something that a forecast needs, or if the break is over 12 hours from the plan. Opening
+the files, reading a cell or an option, and accepting good input are only tested.
 
-**The forecast and the plan**
-- A forecast is the time when the last whole board that the reel can build, less its expected
-  rejects, is finished, rounded down to the second. It's never later, even with a break.
-- The plan uses the times and spans that the options give. A break is refused unless it has both of
-  its times, ends after it starts, and comes within 12 hours of the plan.
-- No operator has two windows that overlap, and no window has a second of the break in it.
-- Every splice gets its full time within the shift, and ends before its reel's forecast runout.
-  Every other reel that's due is marked uncovered.
-- A splice ends no earlier than the last whole minute that keeps its margin, unless it has to make
-  way for its operator's next splice, the shift's end or the break. Then it ends just as that comes.
+**Every plan.** It's proved that a forecast is right to the second, and never late. No operator has
+two splices that overlap, and nobody has one in the break. Every splice gets its full time within
+the shift and ends before its runout, and every other reel that's due is listed as uncovered. How a
+tie is settled, and the reason beside an uncovered reel, are only tested.
 
-**Without `--spares`**
-- Every slot appears exactly once, and the operators take the splices in turn.
-- A reel is only uncovered if reels that run out no later need every window that would be in time
-  for it, within the shift and outside the break.
-- A splice only loses margin if reels that run out no later need every earlier window.
+**Without spares,** it's proved that every slot appears once, and that the operators take turns. A
+reel only loses its splice or its margin if reels that run out no later need all the time that would
+have done. That no other schedule covers more reels is only tested.
 
-**With `--spares`**
-- Each slot's runouts appear once each, earliest first. All but the last have a splice and a spare,
-  and the last is uncovered or isn't due. So if none is uncovered, no slot is forecast to run dry by
-  the end of the handover.
-- A later runout is forecast as the first is, from the slot's count plus its spares' so far.
-- Every spare that's named is from the file, and none is given out twice or to a slot of another
-  part.
-- A runout that's due only gets no spare, or one that leaves the slot's next runout due with no
-  window, if every big enough spare that wouldn't has gone to an earlier runout.
-- No splice begins before its slot's previous runout.
-- A runout that has a spare is only uncovered if the printed plan leaves no operator free for it
-  outside the break. A different plan might still cover it.
+**With spares,** it's proved that each slot's runouts appear once each, so if none is uncovered, no
+slot is forecast to run dry by the end of the handover. No splice begins before its slot's previous
+runout, and no spare is given out twice or for another part. A slot is never left with no spare, or
+with one whose runout nobody could splice in time, while a big enough spare in stock would avoid
+that. A runout that has a spare is only uncovered if the printed plan leaves nobody free for it,
+though another plan might cover it. Which of the suitable spares is taken, who gets a splice, whether
+it keeps its margin and whether it's brought ahead of the break are only tested.
 
-**The mail**
-- The lead's letter has one row for each of the plan's reels, in the right section, with the plan's
-  own times, spare and operator. The uncovered reels come first, and the subject says "All covered"
-  only if there are none.
-- A slot with no forecast runs out `not on this job` just when the job doesn't use it. Otherwise its
-  reel outlasts the calendar, and it runs out `after 9999`.
-- An operator's letter has all of their splices and nobody else's, in the order that they begin.
-- Each letter gets one try, with its own person as the only recipient. One is only left out if it
-  can't be written as a mail, or an earlier try found the relay unusable.
-- The plan that's printed is the lead's letter.
-- Each person's mail gets a result, which is only "mailed" if the relay accepted it.
-- A run exits with 0 or 1 only if the plan was printed and, unless it's a dry run, every mail was
-  accepted. It's then 0 just when no reel is uncovered.
-- A dry run, or one that refuses its input, mails nothing. Only mailing uses the network.
-- The password is only sent after a TLS handshake with the relay has succeeded. It's sealed, so only
-  one small module can read it. That this module never prints or logs it is only tested.
-
-**Where the proofs stop.** They begin at rows and options that have been read, and end at a letter's
-cells and the calls to the SMTP client. So these are only tested:
-- Opening the right files, reading each cell into its field, and that a well-formed file or a valid
-  crew is accepted.
-- Refusing a blank name, or a spare with a blank part.
-- Reading the command line, reading a time, and writing one in the local zone.
-- That a break within 12 hours of the plan is accepted.
-- Laying out a letter's cells as text, its opening lines (the break's too), and the reason beside an
-  uncovered reel.
-- That a tie goes by slots.csv's order.
-- Without `--spares`, that no other schedule covers more reels, and that the plan keeps every margin
-  if any schedule could. With it, neither is promised (see NOTES.md).
-- With `--spares`:
-  - That a runout takes the first spare that leaves a window, or else the first that's big enough,
-    and has `no spare reel` only if none is.
-  - That a splice keeps any margin at all. The tests let it lose margin only if it has to wait for
-    the plan's start, its slot's previous runout, its operator's previous splice or the break's end.
-  - That splices are dealt and placed as without the option, unless one would begin too early, and
-    that each then goes where it takes the least margin from any one splice.
-  - That a splice which would fall in the break is brought forward if an operator is free for it.
-- What goes over the connection, which certificates are trusted, telling apart a mail that wasn't
-  sent, one that may have been and an unusable relay, and keeping a relay's echo of the password out
-  of the output.
-- Writing each mail's result and any refusal to standard error.
-- `main` itself, which passes on the exit code, or gives 2 for a refusal.
-
-A few indexes and ranges, such as that of an operator in the crew, are checked at run time.
+**The mail.** It's proved that the lead's letter is the printed plan, with the uncovered reels first,
+and that an operator's has all of their splices and nobody else's. Each letter gets at most one try,
+and is only reported as mailed if the relay accepted it. A dry run, or one that refuses its input,
+mails nothing. The exit code that's chosen hides neither a lost mail nor an uncovered reel. The
+password is only sent after a TLS handshake, and only one small module can read it. Laying out a
+letter as text, showing a time in the local zone, talking to the relay, trusting its certificate,
+keeping the password out of the output, writing to standard error and exiting are only tested.
