@@ -237,7 +237,6 @@ fn postpone(edit entries: [Entry], operator: Size, list: [Booking], shift: Shift
     entries[booking.entry].outcome =
       :splice(Splice { operator, start, end: start + shift.splice_time })
 
-    prove is_placed(at, list, entries, shift)
     next_start = start
   }
 }

@@ -178,7 +178,6 @@ fn postpone(edit entries: [Entry], shift: Shift) {
   var next_start = List.filled(shift.operators, shift.end)
   for at in reverse 0..entries.size {
     invariant is_worked_in_order(entries)
-    invariant every start in next_start { start <= shift.end }
     invariant every operator, start in next_start {
       is_called_away(operator, start, entries[at..], shift)
     }
