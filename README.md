@@ -115,14 +115,17 @@ What's proved holds for every input, in a run that doesn't crash, and assumes th
 do what they claim. `stet prove --list-claims` lists each claim.
 
 **The input.** It's proved that no row of a file is lost or swallowed by another, and that each slot
-is forecast from its own count, picks and reject rate. Input is refused if it lists something twice
-or lacks something that a forecast needs, or if the break is over 12 hours from the plan. Opening
-the files, reading a cell or an option, and accepting good input are only tested.
+is forecast from its own count, picks and reject rate. Input is refused if it lists a slot, a part,
+a spare or an operator twice, if it lacks something that a forecast needs, or if the break is over
+12 hours from the plan. Opening the files, reading a cell or an option, and accepting good input are
+only tested.
 
 **Every plan.** It's proved that a forecast is right to the second, and never late. No operator has
 two splices that overlap, and nobody has one in the break. Every splice gets its full time within
-the shift and ends before its runout, and every other reel that's due is listed as uncovered. How a
-tie is settled, and the reason beside an uncovered reel, are only tested.
+the shift and ends before its runout, and every other reel that's due is listed as uncovered. A
+splice waits for the last whole minute that keeps its margin, unless it has to make way for its
+operator's next one, the break or the shift's end. How a tie is settled, and the reason beside an
+uncovered reel, are only tested.
 
 **Without spares,** it's proved that every slot appears once, and that the operators take turns. A
 reel only loses its splice or its margin if reels that run out no later need all the time that would
@@ -131,15 +134,15 @@ have done. That no other schedule covers more reels is only tested.
 **With spares,** it's proved that each slot's runouts appear once each, so if none is uncovered, no
 slot is forecast to run dry by the end of the handover. No splice begins before its slot's previous
 runout, and no spare is given out twice or for another part. A slot is never left with no spare, or
-with one whose runout nobody could splice in time, while a big enough spare in stock would avoid
-that. A runout that has a spare is only uncovered if the printed plan leaves nobody free for it,
-though another plan might cover it. Which of the suitable spares is taken, who gets a splice, whether
-it keeps its margin and whether it's brought ahead of the break are only tested.
+with one that even an idle crew couldn't splice again in time, while a big enough spare in stock
+would avoid that. A runout that has a spare is only uncovered if the printed plan leaves nobody free
+for it, though another plan might cover it. Which of the suitable spares is taken, who gets a
+splice, whether it keeps its margin and whether it's brought ahead of the break are only tested.
 
-**The mail.** It's proved that the lead's letter is the printed plan, with the uncovered reels first,
-and that an operator's has all of their splices and nobody else's. Each letter gets at most one try,
-and is only reported as mailed if the relay accepted it. A dry run, or one that refuses its input,
-mails nothing. The exit code that's chosen hides neither a lost mail nor an uncovered reel. The
-password is only sent after a TLS handshake, and only one small module can read it. Laying out a
+**The mail.** It's proved that the lead's letter is the printed plan, with the uncovered reels
+first, and that an operator's has all of their splices and nobody else's. Each letter gets at most
+one try, and is only reported as mailed if the relay accepted it. A dry run, or one that refuses its
+input, mails nothing. The exit code that's chosen hides neither a lost mail nor an uncovered reel.
+The password is only sent after a TLS handshake, and only one small module can read it. Laying out a
 letter as text, showing a time in the local zone, talking to the relay, trusting its certificate,
 keeping the password out of the output, writing to standard error and exiting are only tested.
